@@ -1,0 +1,83 @@
+// Who is calling, and which rows they may reach. A statement takes each table from one of these
+// functions.
+
+import error
+import json { Json }
+import keys
+import sql { Row }
+import server/auth
+import server/http { SignedIn, Staff }
+import server/row_ids
+import server/tables
+import server/verbs
+
+// ## Callers
+
+// The library knows a role by its position, and counts the last as staff. The others have no rank.
+pub type Role = operator | reviewer | curator | admin
+pub Role is Json
+pub Role is Row
+
+// The first migration adds this account.
+const admin_id: Str = "1"
+
+data TokenOwner is Row { id: Int, role: Role }
+
+// The admin's token is a setting. Every other is stored, as its hash.
+pub fn sign_in(request: http.SignInRequest, admin_token: keys.Key) -> auth.SignIn<Text> {
+  proof = auth.verify_key("ADMIN_TOKEN", request.bearer(), admin_token) catch e {
+    return auth.key_unavailable(e)
+  }
+
+  if proof is not none {
+    return auth.by_proof_lookup(proof, _ => :found(copy admin_id, Int(Role.admin)))
+  }
+
+  auth.by_hash(request.bearer(), hash => {
+    owner = Accounts.whole().find_by_token<TokenOwner>("token_hash", hash) else return :unknown
+    :found("{owner.id}", Int(owner.role))
+  })
+}
+
+// An admin may do any job.
+fn check_role(caller: SignedIn<Text>, job: Role) {
+  claim succeeds == (caller.role == Int(job) or caller.role == Int(Role.admin))
+
+  if caller.role != Int(job) and caller.role != Int(Role.admin) { fail error.forbidden() }
+}
+
+// A curator, on a route that names no volume.
+pub check Cataloger {}
+
+pub Cataloger is verbs.Caller<Text> {
+  checks = ["curator"]
+  fn admit(take by: SignedIn<Text>, _given: (), edit _tx: verbs.NoDatabase) -> Cataloger {
+    check_role(by, :curator)
+    Cataloger {}
+  }
+}
+
+// ## Tables
+
+pub type Accounts {}
+
+Accounts is tables.OfMember {
+  name = "account"
+  member_column = "id"
+}
+
+pub fn accounts(admin: Staff<Text>) -> sql.Writable<Accounts, sql.Everyone> {
+  Accounts.whole().for_staff(admin)
+}
+
+pub type Volumes {}
+Volumes is tables.Shared { name = "volume" }
+
+pub Volumes is row_ids.Table {
+  Key = Int
+  fn column() -> row_ids.Column { Volumes.whole().ids_in("id") }
+}
+
+pub fn volumes() -> sql.Rows<Volumes> { Volumes.rows().read_only() }
+
+pub fn Cataloger.volumes(self) -> sql.Writable<Volumes, sql.Everyone> { Volumes.rows() }

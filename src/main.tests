@@ -1,0 +1,27 @@
+import server/scenarios { anonymous }
+import ./museum { admin, hire, with_server }
+
+with scenarios
+with Keys, KeyChecks = museum.fake_keys()
+
+test "only an admin hands out tokens, and a replaced or revoked one stops working" {
+  with_server(() => {
+    (ann, bo) = (hire("ann", :curator), hire("bo", :operator))
+    expect ann.get("/volumes").status() == 200 and anonymous().get("/volumes").status() == 401
+    expect ann.post("/accounts/2/token", "").status() == 403
+    expect admin().get("/accounts").json_at("items.1") == `{"id":2,"name":"ann","role":"curator"}`
+    expect admin().post("/accounts/2/token", "").status() == 201
+    expect admin().delete("/accounts/3/token").status() == 204
+    expect ann.get("/volumes").status() == 401 and bo.get("/volumes").status() == 401
+  })
+}
+
+test "a curator adds a volume, and everyone sees it" {
+  with_server(() => {
+    (ann, bo) = (hire("ann", :curator), hire("bo", :operator))
+    expect bo.post("/volumes", `{"title":"Herbal"}`).status() == 403
+    expect ann.post("/volumes", `{"title":""}`).status() == 400
+    expect ann.post("/volumes", `{"title":"Herbal"}`).status() == 201
+    expect bo.get("/volumes").json_at("items") == `[{"id":1,"title":"Herbal"}]`
+  })
+}
