@@ -6,8 +6,9 @@ import json { Json }
 import keys
 import sql { Row }
 import server/auth
+import server/db { Tx }
 import server/http { SignedIn, Staff }
-import server/row_ids
+import server/row_ids { Id }
 import server/tables
 import server/verbs
 
@@ -57,6 +58,39 @@ pub Cataloger is verbs.Caller<Text> {
   }
 }
 
+pub data InVolume { volume: Id<Volumes> }
+data VolumeRow is Row { id: Id<Volumes>, title: Text }
+
+// Anyone who is signed in may read any volume.
+pub check Viewer { pub readonly volume: Id<Volumes>, pub readonly title: Text }
+
+pub Viewer is verbs.Caller<Text> {
+  checks = ["volume"]
+  fn admit(take _by: SignedIn<Text>, given: InVolume, edit tx: Tx) -> Viewer {
+    found = error.found(tx.find<VolumeRow>(volumes(), given.volume))
+    Viewer { volume: found.id, title: found.title }
+  }
+}
+
+// A volume whose row this transaction has locked. It's the only way to write to that volume's
+// tables, so changes to one volume take turns.
+pub check Locked { pub readonly id: Id<Volumes> }
+
+fn lock_for(job: Role, caller: SignedIn<Text>, given: InVolume, edit tx: Tx) -> Locked {
+  check_role(caller, job)
+  id = tx.one<Id<Volumes>>("select id from {Volumes.rows()} where id = {given.volume} for update")
+  Locked { id: error.found(id) }
+}
+
+pub check Curator { pub readonly volume: Locked }
+
+pub Curator is verbs.Caller<Text> {
+  checks = ["curator"]
+  fn admit(take by: SignedIn<Text>, given: InVolume, edit tx: Tx) -> Curator {
+    Curator { volume: lock_for(:curator, by, given, edit tx) }
+  }
+}
+
 // ## Tables
 
 pub type Accounts {}
@@ -81,3 +115,23 @@ pub Volumes is row_ids.Table {
 pub fn volumes() -> sql.Rows<Volumes> { Volumes.rows().read_only() }
 
 pub fn Cataloger.volumes(self) -> sql.Writable<Volumes, sql.Everyone> { Volumes.rows() }
+
+pub type Leaves {}
+
+Leaves is tables.Shared {
+  name = "leaf"
+  fixed = ["volume_id"]
+}
+
+pub Leaves is row_ids.Table {
+  Key = Int
+  fn column() -> row_ids.Column { Leaves.whole().ids_in("id") }
+}
+
+pub fn leaves(volume: Id<Volumes>) -> sql.Rows<Leaves> {
+  Leaves.rows().where("volume_id = {volume}").read_only()
+}
+
+pub fn Locked.leaves(self) -> sql.Writable<Leaves, sql.Everyone> {
+  Leaves.rows().restrict_to("volume_id = {@id}")
+}

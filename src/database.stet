@@ -23,5 +23,17 @@ pub Migrations is db.Schema {
         """,
     ),
     db.step("create_volume", "create table volume (id bigserial primary key, title text not null)"),
+    db.step(
+      "create_leaf",
+      """
+        create table leaf (
+          id bigserial primary key,
+          volume_id bigint not null references volume,
+          place bigint not null,
+          numbering jsonb not null,
+          unique (volume_id, id),
+          constraint one_leaf_per_place unique (volume_id, place) deferrable)
+        """,
+    ),
   ]
 }

@@ -10,12 +10,16 @@ import server/db { Db, Tx }
 import server/http
 import ./access { Role }
 import ./accounts
+import ./book
 import ./database
+import ./leaves
 import ./volumes
 
 fn add_routes(edit router: http.Router<Text>) {
   accounts.add_routes(edit router)
   volumes.add_routes(edit router)
+  leaves.add_routes(edit router)
+  book.add_routes(edit router)
   router.health("/healthz", () => true)
 }
 

@@ -2,7 +2,7 @@
 import json
 import keys { FakeKeys }
 import server/db { Schema }
-import server/scenarios { TestClient, as_user }
+import server/scenarios { Reply, TestClient, as_user }
 import server/test_db
 import ./access { Role }
 import ./database
@@ -27,4 +27,48 @@ pub fn hire(name: Str, role: Role) -> TestClient {
   body = json.object().put("name", name).put("role", role).finish()
   id = admin().post("/accounts", body).int_at("id")
   with_token(name, admin().post("/accounts/{id}/token", "").text_at("token"))
+}
+
+// A volume, and one person in each role to work on it. A scene starts with an empty database, so
+// ids count from 1 in each table.
+pub data Desk { path: Text, curator: TestClient, operator: TestClient, reviewer: TestClient }
+
+pub fn Desk.new(leaves: Int) -> Desk {
+  curator = hire("cora", :curator)
+  id = curator.post("/volumes", `{"title":"Herbal"}`).int_at("id")
+  desk = Desk {
+    path: "/volumes/{id}",
+    curator,
+    operator: hire("otto", :operator),
+    reviewer: hire("rita", :reviewer),
+  }
+
+  if leaves > 0 {
+    expect desk.insert(json.object().put("count", leaves).finish()).status() == 201
+  }
+
+  desk
+}
+
+pub fn Desk.get(self, path: Str) -> Reply { @curator.get("{@path}{path}") }
+
+// One field of each item of a reply's list, with spaces between them and "-" for a null.
+pub fn Desk.column(self, path: Str, list: Str, field: Str) -> Text {
+  reply = json.parse(@get(path).body)
+  var cells = List<Text>()
+  for item in reply.at(list).items() {
+    (outer, inner) = field.cut('.')
+    cell = if inner is some(name) { item.at(outer).at(name) } else { item.at(outer) }
+    cells.push(if cell.as_int() is some(number) { "{number}" } else { cell.opt_text() else "-" })
+  }
+
+  cells.join(" ")
+}
+
+pub fn Desk.pages(self, field: Str) -> Text { @column("", "pages", field) }
+
+pub fn Desk.insert(self, body: Str) -> Reply { @curator.post("{@path}/leaves", body) }
+
+pub fn Desk.number(self, leaf: Int, numbering: Str) -> Reply {
+  @curator.patch("{@path}/leaves/{leaf}", `{"numbering":` + numbering + "}")
 }

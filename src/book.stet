@@ -1,0 +1,20 @@
+// The ordered volume. It's worked out from one snapshot for each request, so it's never stale.
+import json { Json }
+import server/db { Tx }
+import server/http
+import server/row_ids { Id }
+import server/verbs { Verbs }
+import ./access { Viewer, Volumes }
+import ./leaves
+import ./pages { Page }
+
+pub fn add_routes(edit router: http.Router<Text>) {
+  router.query("GET /volumes/:volume", show_book)
+}
+
+data Book is Json { id: Id<Volumes>, title: Text, pages: List<Page> }
+
+fn show_book(viewer: Viewer, edit tx: Tx) -> Book {
+  laid_out = pages.lay_out(leaves.in_book(edit tx, viewer.volume))
+  Book { id: viewer.volume, title: viewer.title, pages: laid_out }
+}

@@ -1,0 +1,112 @@
+// A volume's leaves and their order. Everything else refers to a leaf by its id, which never
+// changes, so inserting a leaf touches no other table.
+import error
+import json { Json }
+import sql { Row }
+import server/db { Tx }
+import server/http { Created }
+import server/row
+import server/row_ids { Id }
+import server/verbs { Verbs }
+import ./access { Curator, Leaves, Locked, Viewer, Volumes }
+import ./labels { Numbering }
+import ./pages
+
+pub fn add_routes(edit router: http.Router<Text>) {
+  router.query("GET /volumes/:volume/leaves", list_leaves)
+  router.change("POST /volumes/:volume/leaves", add_leaves)
+  router.change("PATCH /volumes/:volume/leaves/:leaf", set_numbering)
+}
+
+const max_leaves = 5_000
+
+// `place` only sorts the leaves, and may have gaps.
+pub data Stored { id: Id<Leaves>, place: Int, numbering: json.AsText<Numbering> }
+pub Stored is Row
+
+pub fn find(edit tx: Tx, volume: Id<Volumes>, id: Id<Leaves>) -> Stored {
+  tx.find<Stored>(access.leaves(volume), id)
+    else fail error.not_found("This volume has no such leaf.")
+}
+
+fn in_order(edit tx: Tx, volume: Id<Volumes>) -> List<Stored> {
+  tx.all<Stored>("select * from {access.leaves(volume)} order by place")
+}
+
+pub fn in_book(edit tx: Tx, volume: Id<Volumes>) -> List<pages.Leaf> {
+  in_order(edit tx, volume).map(leaf => pages.Leaf { id: leaf.id, numbering: leaf.numbering.value })
+}
+
+data Listed { id: Id<Leaves>, numbering: Numbering }
+Listed is Json { writes_null = true }
+data Listing is Json { items: List<Listed> }
+
+fn list_leaves(viewer: Viewer, edit tx: Tx) -> Listing {
+  stored = in_order(edit tx, viewer.volume)
+  Listing { items: stored.map(leaf => Listed { id: leaf.id, numbering: leaf.numbering.value }) }
+}
+
+pub type LeafCount = Int where 1 <= it <= max_leaves
+
+// With neither `before` nor `after`, the leaves go at the end.
+pub data NewLeaves {
+  count: LeafCount = 1,
+  before: Id<Leaves>? = none,
+  after: Id<Leaves>? = none,
+  numbering: Numbering = :continues,
+}
+
+pub NewLeaves is Json
+
+// Only the first of several new leaves restarts the numbering.
+fn NewLeaves.numbering_at(self, index: Int) -> Numbering {
+  if index > 0 and @numbering is :restarts(_) { :continues } else { @numbering }
+}
+
+pub data Inserted { leaves: List<Id<Leaves>> }
+pub Inserted is Json
+
+data NewRow is Row { volume_id: Id<Volumes>, place: Int, numbering: json.AsText<Numbering> }
+
+fn add_leaves(curator: Curator, edit tx: Tx, new: NewLeaves) -> Created<Inserted> {
+  Created(insert(edit tx, curator.volume, new))
+}
+
+fn insert(edit tx: Tx, volume: Locked, new: NewLeaves) -> Inserted {
+  rows = volume.leaves()
+  start = first_place(edit tx, volume, new)
+  if row.required(tx.one<Int>("select count(*) from {rows}")) > max_leaves - new.count {
+    fail error.conflict("A volume has at most {max_leaves} leaves.", code: "volume_full")
+  }
+
+  tx.execute("update {rows} set place = place + {new.count} where place >= {start}")
+  added = List.filled_by(new.count, i => NewRow {
+    volume_id: volume.id,
+    place: start + i,
+    numbering: json.AsText(new.numbering_at(i)),
+  })
+
+  _ = tx.insert_all(rows, added)
+  Inserted {
+    leaves: tx.all<Id<Leaves>>(
+      "select id from {rows} where place >= {start} order by place limit {new.count}"
+    ),
+  }
+}
+
+fn first_place(edit tx: Tx, volume: Locked, new: NewLeaves) -> Int {
+  match (new.before, new.after) {
+    (some(_), some(_)) => fail error.bad_request("Give before or after, but not both.")
+    (some(next), none) => find(edit tx, volume.id, next).place
+    (none, some(previous)) => find(edit tx, volume.id, previous).place + 1
+    (none, none) =>
+      row.required(tx.one<Int>("select coalesce(max(place), 0) + 1 from {volume.leaves()}"))
+  }
+}
+
+data NewNumbering is Json { numbering: Numbering }
+
+fn set_numbering(curator: Curator, edit tx: Tx, leaf: Id<Leaves>, new: NewNumbering) {
+  numbering = json.AsText(new.numbering)
+  tx.must_change("update {curator.volume.leaves()} set numbering = {numbering} where id = {leaf}")
+}

@@ -1,0 +1,66 @@
+import keys
+import tasks
+import server/scenarios
+import ./museum { Desk, with_server }
+
+with scenarios
+with Keys, keys.KeyChecks = museum.fake_keys()
+
+test "an inserted leaf takes its place, and later pages are relabeled" {
+  with_server(() => {
+    desk = Desk(leaves: 2)
+    expect desk.insert(`{"after":1}`).body == `{"leaves":[3]}`
+    expect desk.insert(`{"before":1,"count":2}`).body == `{"leaves":[4,5]}`
+    expect desk.pages("side.leaf") == "4 4 5 5 1 1 3 3 2 2"
+    expect desk.pages("side.face") == "front back ".repeat(5).trim()
+    expect desk.pages("label") == "1 2 3 4 5 6 7 8 9 10"
+  })
+}
+
+test "front matter, plates and folios have labels of their own" {
+  with_server(() => {
+    desk = Desk(leaves: 2)
+    _ = desk.insert(`{"before":1,"count":2,"numbering":{"type":"restarts","style":"roman"}}`)
+    _ = desk.insert(`{"after":1,"count":2,"numbering":{"type":"unnumbered"}}`)
+    expect desk.number(1, `{"type":"restarts","style":"folio","first":7}`).status() == 204
+    expect desk.pages("label") == "i ii iii iv 7r 7v - - - - 8r 8v"
+    expect desk.column("/leaves", "items", "numbering.type")
+      == "restarts continues restarts unnumbered unnumbered continues"
+  })
+}
+
+test "a bad insertion changes nothing" {
+  with_server(() => {
+    (desk, other) = (Desk(leaves: 1), Desk(leaves: 1))
+    expect desk.insert(`{"before":1,"after":1}`).status() == 400
+    expect desk.insert(`{"count":0}`).status() == 400
+    expect desk.insert(`{"count":5000}`).text_at("code") == "volume_full"
+    expect desk.number(1, `{"type":"restarts","style":"roman","first":0}`).status() == 400
+
+    // Leaf 2 is the other volume's.
+    expect desk.insert(`{"after":2}`).status() == 404
+    expect desk.number(2, `{"type":"unnumbered"}`).status() == 404
+    expect desk.curator.post("/volumes/9/leaves", `{}`).status() == 404
+    expect desk.pages("label") == "1 2" and other.pages("label") == "1 2"
+  })
+}
+
+test "leaves inserted at the same time all get places, and each batch stays together" {
+  with_server(() => {
+    desk = Desk(leaves: 2)
+    statuses = tasks.map_index(4, _ => desk.insert(`{"before":2,"count":2}`).status())
+    expect statuses == [201, 201, 201, 201]
+    expect desk.column("/leaves", "items", "id") == "1 3 4 5 6 7 8 9 10 2"
+  })
+}
+
+test "a retry doesn't insert a leaf twice, whatever failed" {
+  set_time_limit(5m)
+  with_server(() => {
+    desk = Desk(leaves: 2)
+    retrying = Desk { ..copy desk, curator: desk.curator.with_header("idempotency-key", "k") }
+    _ = simulate(() => retrying.insert(`{"after":1}`))
+    added = retrying.insert(`{"after":1}`).int_at("leaves.0")
+    expect desk.column("/leaves", "items", "id") == "1 {added} 2"
+  })
+}
