@@ -91,6 +91,15 @@ pub Curator is verbs.Caller<Text> {
   }
 }
 
+pub check Operator { pub readonly volume: Locked }
+
+pub Operator is verbs.Caller<Text> {
+  checks = ["operator"]
+  fn admit(take by: SignedIn<Text>, given: InVolume, edit tx: Tx) -> Operator {
+    Operator { volume: lock_for(:operator, by, given, edit tx) }
+  }
+}
+
 // ## Tables
 
 pub type Accounts {}
@@ -134,4 +143,24 @@ pub fn leaves(volume: Id<Volumes>) -> sql.Rows<Leaves> {
 
 pub fn Locked.leaves(self) -> sql.Writable<Leaves, sql.Everyone> {
   Leaves.rows().restrict_to("volume_id = {@id}")
+}
+
+pub type Sessions {}
+
+Sessions is tables.Shared {
+  name = "session"
+  fixed = ["volume_id"]
+}
+
+pub Sessions is row_ids.Table {
+  Key = Int
+  fn column() -> row_ids.Column { Sessions.whole().ids_in("id") }
+}
+
+pub fn sessions(volume: Id<Volumes>) -> sql.Rows<Sessions> {
+  Sessions.rows().where("volume_id = {volume}").read_only()
+}
+
+pub fn Locked.sessions(self) -> sql.Writable<Sessions, sql.Everyone> {
+  Sessions.rows().restrict_to("volume_id = {@id}")
 }

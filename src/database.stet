@@ -35,5 +35,19 @@ pub Migrations is db.Schema {
           constraint one_leaf_per_place unique (volume_id, place) deferrable)
         """,
     ),
+    db.step(
+      "create_session",
+      """
+        create table session (
+          id bigserial primary key,
+          volume_id bigint not null references volume,
+          name text not null,
+          state text not null default 'open' check (state in ('open', 'merged')),
+          unique (volume_id, id));
+        alter table leaf
+          add column found_in bigint,
+          add foreign key (volume_id, found_in) references session (volume_id, id)
+        """,
+    ),
   ]
 }

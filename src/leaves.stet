@@ -8,7 +8,7 @@ import server/http { Created }
 import server/row
 import server/row_ids { Id }
 import server/verbs { Verbs }
-import ./access { Curator, Leaves, Locked, Viewer, Volumes }
+import ./access { Curator, Leaves, Locked, Sessions, Viewer, Volumes }
 import ./labels { Numbering }
 import ./pages
 
@@ -20,30 +20,47 @@ pub fn add_routes(edit router: http.Router<Text>) {
 
 const max_leaves = 5_000
 
-// `place` only sorts the leaves, and may have gaps.
-pub data Stored { id: Id<Leaves>, place: Int, numbering: json.AsText<Numbering> }
+pub data Stored {
+  id: Id<Leaves>,
+  place: Int,  // It only sorts the leaves, and may have gaps.
+  numbering: json.AsText<Numbering>,
+  awaits_session: Id<Sessions>?,  // The leaf isn't in the book until this session is merged.
+}
+
 pub Stored is Row
 
+fn stored(volume: Id<Volumes>) -> sql.Rows<Stored> {
+  """
+    select leaf.id, leaf.place, leaf.numbering, session.id as awaits_session
+    from {access.leaves(volume)}
+    left join {access.sessions(volume)} on session.id = leaf.found_in and session.state = 'open'
+    """
+}
+
 pub fn find(edit tx: Tx, volume: Id<Volumes>, id: Id<Leaves>) -> Stored {
-  tx.find<Stored>(access.leaves(volume), id)
-    else fail error.not_found("This volume has no such leaf.")
+  tx.find<Stored>(stored(volume), id) else fail error.not_found("This volume has no such leaf.")
 }
 
 fn in_order(edit tx: Tx, volume: Id<Volumes>) -> List<Stored> {
-  tx.all<Stored>("select * from {access.leaves(volume)} order by place")
+  tx.all<Stored>("select * from {stored(volume)} leaf order by place")
 }
 
 pub fn in_book(edit tx: Tx, volume: Id<Volumes>) -> List<pages.Leaf> {
-  in_order(edit tx, volume).map(leaf => pages.Leaf { id: leaf.id, numbering: leaf.numbering.value })
+  in_order(edit tx, volume)
+    .filter(leaf => leaf.awaits_session is none)
+    .map(leaf => pages.Leaf { id: leaf.id, numbering: leaf.numbering.value })
 }
 
-data Listed { id: Id<Leaves>, numbering: Numbering }
+data Listed { id: Id<Leaves>, numbering: Numbering, awaits_session: Id<Sessions>? }
 Listed is Json { writes_null = true }
 data Listing is Json { items: List<Listed> }
 
 fn list_leaves(viewer: Viewer, edit tx: Tx) -> Listing {
-  stored = in_order(edit tx, viewer.volume)
-  Listing { items: stored.map(leaf => Listed { id: leaf.id, numbering: leaf.numbering.value }) }
+  items = in_order(edit tx, viewer.volume).map(leaf => {
+    Listed { id: leaf.id, numbering: leaf.numbering.value, awaits_session: leaf.awaits_session }
+  })
+
+  Listing { items }
 }
 
 pub type LeafCount = Int where 1 <= it <= max_leaves
@@ -66,13 +83,18 @@ fn NewLeaves.numbering_at(self, index: Int) -> Numbering {
 pub data Inserted { leaves: List<Id<Leaves>> }
 pub Inserted is Json
 
-data NewRow is Row { volume_id: Id<Volumes>, place: Int, numbering: json.AsText<Numbering> }
-
-fn add_leaves(curator: Curator, edit tx: Tx, new: NewLeaves) -> Created<Inserted> {
-  Created(insert(edit tx, curator.volume, new))
+data NewRow is Row {
+  volume_id: Id<Volumes>,
+  place: Int,
+  numbering: json.AsText<Numbering>,
+  found_in: Id<Sessions>?,
 }
 
-fn insert(edit tx: Tx, volume: Locked, new: NewLeaves) -> Inserted {
+fn add_leaves(curator: Curator, edit tx: Tx, new: NewLeaves) -> Created<Inserted> {
+  Created(insert(edit tx, curator.volume, new, found_in: none))
+}
+
+pub fn insert(edit tx: Tx, volume: Locked, new: NewLeaves, found_in: Id<Sessions>?) -> Inserted {
   rows = volume.leaves()
   start = first_place(edit tx, volume, new)
   if row.required(tx.one<Int>("select count(*) from {rows}")) > max_leaves - new.count {
@@ -84,6 +106,7 @@ fn insert(edit tx: Tx, volume: Locked, new: NewLeaves) -> Inserted {
     volume_id: volume.id,
     place: start + i,
     numbering: json.AsText(new.numbering_at(i)),
+    found_in,
   })
 
   _ = tx.insert_all(rows, added)

@@ -13,6 +13,7 @@ import ./accounts
 import ./book
 import ./database
 import ./leaves
+import ./sessions
 import ./volumes
 
 fn add_routes(edit router: http.Router<Text>) {
@@ -20,6 +21,7 @@ fn add_routes(edit router: http.Router<Text>) {
   volumes.add_routes(edit router)
   leaves.add_routes(edit router)
   book.add_routes(edit router)
+  sessions.add_routes(edit router)
   router.health("/healthz", () => true)
 }
 

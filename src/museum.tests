@@ -72,3 +72,15 @@ pub fn Desk.insert(self, body: Str) -> Reply { @curator.post("{@path}/leaves", b
 pub fn Desk.number(self, leaf: Int, numbering: Str) -> Reply {
   @curator.patch("{@path}/leaves/{leaf}", `{"numbering":` + numbering + "}")
 }
+
+pub fn Desk.open(self) -> Int {
+  @operator.post("{@path}/sessions", `{"name":"Monday"}`).int_at("id")
+}
+
+pub fn Desk.find_leaf(self, session: Int, body: Str) -> Reply {
+  @operator.post("{@path}/sessions/{session}/leaves", body)
+}
+
+pub fn Desk.merge(self, sessions: [Int]) -> Reply {
+  @curator.post("{@path}/merge", json.object().put("sessions", sessions).finish())
+}

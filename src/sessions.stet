@@ -1,0 +1,68 @@
+// Photography sessions. What a session adds stays out of the book until a curator merges it.
+import error
+import json { Json }
+import sql { Row }
+import server/db { Page, Tx }
+import server/http { Created }
+import server/owned
+import server/row
+import server/row_ids { Id }
+import server/verbs { Verbs }
+import ./access { Curator, Locked, Operator, Sessions, Viewer }
+import ./leaves
+import ./volumes { Title }
+
+pub fn add_routes(edit router: http.Router<Text>) {
+  router.query("GET /volumes/:volume/sessions", list_sessions)
+  router.change("POST /volumes/:volume/sessions", open_session)
+  router.change("POST /volumes/:volume/sessions/:session/leaves", add_found_leaves)
+  router.change("POST /volumes/:volume/merge", merge)
+}
+
+type State = open | merged
+State is Row
+
+data Session is Json, Row { id: Id<Sessions>, name: Text, state: State }
+data NewSession is Json { name: Title }
+
+fn list_sessions(viewer: Viewer, edit tx: Tx, paging: owned.Wanted<100>) -> Page<Session> {
+  tx.page<Session>(access.sessions(viewer.volume), "id", paging.page())
+}
+
+fn open_session(operator: Operator, edit tx: Tx, new: NewSession) -> Created<Session> {
+  opened = tx.execute_one<Session>("""
+    insert into {operator.volume.sessions()} (volume_id, name)
+    values ({operator.volume.id}, {new.name}) returning *
+    """)
+  Created(row.required(opened))
+}
+
+pub fn check_open(edit tx: Tx, volume: Locked, id: Id<Sessions>) {
+  session = tx.find<Session>(volume.sessions(), id)
+    else fail error.not_found("This volume has no such session.")
+  if session.state is :merged {
+    fail error.conflict("That session has already been merged.", code: "session_merged")
+  }
+}
+
+// A found leaf holds its place among all of the volume's leaves from now on. So the book's order
+// doesn't depend on which session is merged first.
+fn add_found_leaves(
+  operator: Operator,
+  edit tx: Tx,
+  session: Id<Sessions>,
+  new: leaves.NewLeaves,
+) -> Created<leaves.Inserted> {
+  check_open(edit tx, operator.volume, session)
+  Created(leaves.insert(edit tx, operator.volume, new, found_in: session))
+}
+
+type SessionIds = List<Id<Sessions>> where 1 <= it.size <= 1_000
+data Merge is Json { sessions: SessionIds }
+
+fn merge(curator: Curator, edit tx: Tx, wanted: Merge) {
+  for id in wanted.sessions { check_open(edit tx, curator.volume, id) }
+  tx.execute(
+    "update {curator.volume.sessions()} set state = 'merged' where id = any({wanted.sessions})"
+  )
+}
