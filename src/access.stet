@@ -100,6 +100,15 @@ pub Operator is verbs.Caller<Text> {
   }
 }
 
+pub check Reviewer { pub readonly volume: Locked }
+
+pub Reviewer is verbs.Caller<Text> {
+  checks = ["reviewer"]
+  fn admit(take by: SignedIn<Text>, given: InVolume, edit tx: Tx) -> Reviewer {
+    Reviewer { volume: lock_for(:reviewer, by, given, edit tx) }
+  }
+}
+
 // ## Tables
 
 pub type Accounts {}
@@ -163,4 +172,24 @@ pub fn sessions(volume: Id<Volumes>) -> sql.Rows<Sessions> {
 
 pub fn Locked.sessions(self) -> sql.Writable<Sessions, sql.Everyone> {
   Sessions.rows().restrict_to("volume_id = {@id}")
+}
+
+pub type Captures {}
+
+Captures is tables.Shared {
+  name = "capture"
+  fixed = ["volume_id"]
+}
+
+pub Captures is row_ids.Table {
+  Key = Int
+  fn column() -> row_ids.Column { Captures.whole().ids_in("id") }
+}
+
+pub fn captures(volume: Id<Volumes>) -> sql.Rows<Captures> {
+  Captures.rows().where("volume_id = {volume}").read_only()
+}
+
+pub fn Locked.captures(self) -> sql.Writable<Captures, sql.Everyone> {
+  Captures.rows().restrict_to("volume_id = {@id}")
 }

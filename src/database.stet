@@ -1,5 +1,6 @@
 // The tables, and the rules that the database keeps whichever route writes to them.
 import server/db
+import server/db_rules
 import server/idempotency_sql
 
 pub type Migrations {}
@@ -48,6 +49,30 @@ pub Migrations is db.Schema {
           add column found_in bigint,
           add foreign key (volume_id, found_in) references session (volume_id, id)
         """,
+    ),
+    db.step(
+      "create_capture",
+      """
+        create table capture (
+          id bigserial primary key,
+          volume_id bigint not null,
+          session bigint not null,
+          leaf bigint not null,
+          face text not null check (face in ('front', 'back')),
+          image text not null,
+          verdict text not null default 'pending'
+            check (verdict in ('pending', 'accepted', 'rejected')),
+          reason text,
+          foreign key (volume_id, session) references session (volume_id, id),
+          foreign key (volume_id, leaf) references leaf (volume_id, id));
+        create index capture_by_volume on capture (volume_id, id);
+        create index capture_by_leaf on capture (volume_id, leaf)
+        """,
+    ),
+    db_rules.on_update(
+      "rejection_is_final",
+      "capture",
+      "old.verdict <> 'rejected' or new.verdict = 'rejected'",
     ),
   ]
 }

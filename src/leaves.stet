@@ -41,6 +41,10 @@ pub fn find(edit tx: Tx, volume: Id<Volumes>, id: Id<Leaves>) -> Stored {
   tx.find<Stored>(stored(volume), id) else fail error.not_found("This volume has no such leaf.")
 }
 
+pub fn not_merged() -> error.Error {
+  error.conflict("The session that found that leaf hasn't been merged.", code: "leaf_not_merged")
+}
+
 fn in_order(edit tx: Tx, volume: Id<Volumes>) -> List<Stored> {
   tx.all<Stored>("select * from {stored(volume)} leaf order by place")
 }

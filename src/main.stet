@@ -11,6 +11,7 @@ import server/http
 import ./access { Role }
 import ./accounts
 import ./book
+import ./captures
 import ./database
 import ./leaves
 import ./sessions
@@ -22,6 +23,7 @@ fn add_routes(edit router: http.Router<Text>) {
   leaves.add_routes(edit router)
   book.add_routes(edit router)
   sessions.add_routes(edit router)
+  captures.add_routes(edit router)
   router.health("/healthz", () => true)
 }
 

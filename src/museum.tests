@@ -7,6 +7,7 @@ import server/test_db
 import ./access { Role }
 import ./database
 import ./main
+import ./sides { Face }
 
 const admin_token: Str = "the admin's token for tests"
 
@@ -83,4 +84,20 @@ pub fn Desk.find_leaf(self, session: Int, body: Str) -> Reply {
 
 pub fn Desk.merge(self, sessions: [Int]) -> Reply {
   @curator.post("{@path}/merge", json.object().put("sessions", sessions).finish())
+}
+
+pub fn Desk.shoot(self, session: Int, leaf: Int, face: Face) -> Reply {
+  body = json
+    .object()
+    .object("side", json.object().put("leaf", leaf).put("face", face))
+    .put("image", "{session}/{leaf}-{face.name}.tif")
+  @operator.post("{@path}/sessions/{session}/captures", body.finish())
+}
+
+pub fn Desk.accept(self, capture: Int) -> Reply {
+  @reviewer.post("{@path}/captures/{capture}/accept", "")
+}
+
+pub fn Desk.reject(self, capture: Int) -> Reply {
+  @reviewer.post("{@path}/captures/{capture}/reject", `{"reason":"blurred"}`)
 }

@@ -1,0 +1,104 @@
+// Operators register captures, and reviewers judge them. A reshoot is just another capture of the
+// same side, and no capture is ever deleted.
+import error
+import json { Json }
+import sql { Row }
+import server/db { Page, Tx }
+import server/http { Created }
+import server/owned
+import server/row
+import server/row_ids { Id }
+import server/verbs { Verbs }
+import ./access { Captures, Leaves, Operator, Reviewer, Sessions, Viewer }
+import ./leaves
+import ./sessions
+import ./shots { Verdict }
+import ./sides { Face, Side }
+
+pub fn add_routes(edit router: http.Router<Text>) {
+  router.query("GET /volumes/:volume/captures", list_captures)
+  router.change("POST /volumes/:volume/sessions/:session/captures", register)
+  router.change("POST /volumes/:volume/captures/:capture/accept", accept)
+  router.change("POST /volumes/:volume/captures/:capture/reject", reject)
+}
+
+const max_captures = 50_000
+
+data Capture {
+  id: Id<Captures>,
+  session: Id<Sessions>,
+  side: Side,
+  image: Text,
+  verdict: Verdict,
+  reason: Text?,
+}
+
+Capture is Json { writes_null = true }
+Capture is Row
+
+data Filter is http.Query {
+  session: Id<Sessions>?,
+  leaf: Id<Leaves>?,
+  face: Face?,
+  verdict: Verdict?,
+}
+
+fn list_captures(
+  viewer: Viewer,
+  edit tx: Tx,
+  filter: Filter,
+  paging: owned.Wanted<500>,
+) -> Page<Capture> {
+  var rows = access.captures(viewer.volume)
+  if filter.session is some(session) { rows = rows.where("session = {session}") }
+  if filter.leaf is some(leaf) { rows = rows.where("leaf = {leaf}") }
+  if filter.face is some(face) { rows = rows.where("face = {face}") }
+  if filter.verdict is some(verdict) { rows = rows.where("verdict = {verdict}") }
+  tx.page<Capture>(rows, "id", paging.page())
+}
+
+type Image = Text where 1 <= it.size <= 1_000
+data NewCapture is Json { side: Side, image: Image }
+
+fn register(
+  operator: Operator,
+  edit tx: Tx,
+  session: Id<Sessions>,
+  new: NewCapture,
+) -> Created<Capture> {
+  volume = operator.volume
+  sessions.check_open(edit tx, volume, session)
+  if leaves.find(edit tx, volume.id, new.side.leaf).awaits_session is some(finder)
+      and finder != session {
+    fail leaves.not_merged()
+  }
+
+  if row.required(tx.one<Int>("select count(*) from {volume.captures()}")) >= max_captures {
+    fail error.conflict("A volume has at most {max_captures} captures.", code: "volume_full")
+  }
+
+  added = tx.execute_one<Capture>("""
+    insert into {volume.captures()} (volume_id, session, leaf, face, image)
+    values ({volume.id}, {session}, {new.side.leaf}, {new.side.face}, {new.image}) returning *
+    """)
+  Created(row.required(added))
+}
+
+fn accept(reviewer: Reviewer, edit tx: Tx, capture: Id<Captures>) {
+  rows = reviewer.volume.captures()
+  if error.found(tx.find<Capture>(rows, capture)).verdict is :rejected {
+    fail error.conflict("A rejection is final. Register the image again.", code: "capture_rejected")
+  }
+
+  tx.execute("update {rows} set verdict = 'accepted' where id = {capture}")
+}
+
+type Reason = Text where 1 <= it.char_count() <= 1_000
+data Rejection is Json { reason: Reason }
+
+fn reject(reviewer: Reviewer, edit tx: Tx, capture: Id<Captures>, rejection: Rejection) {
+  tx.must_change("""
+    update {reviewer.volume.captures()}
+    set verdict = 'rejected', reason = {rejection.reason} where id = {capture}
+    """)
+}

@@ -1,0 +1,53 @@
+import keys
+import tasks
+import server/scenarios
+import ./museum { Desk, with_server }
+
+with scenarios
+with Keys, keys.KeyChecks = museum.fake_keys()
+
+test "captures are registered, reviewed and listed" {
+  with_server(() => {
+    desk = Desk(leaves: 2)
+    (monday, tuesday) = (desk.open(), desk.open())
+    expect desk.shoot(monday, 1, :front).body
+      == `{"id":1,"session":1,"side":{"leaf":1,"face":"front"},"image":"1/1-front.tif",`
+        + `"verdict":"pending","reason":null}`
+    for leaf in [1, 2] { _ = desk.shoot(tuesday, leaf, :back) }
+
+    expect desk.accept(1).status() == 204 and desk.reject(2).status() == 204
+    expect desk.column("/captures", "items", "verdict") == "accepted rejected pending"
+    expect desk.column("/captures", "items", "reason") == "- blurred -"
+    expect desk.column("/captures?verdict=pending", "items", "id") == "3"
+    expect desk.column("/captures?session=2", "items", "id") == "2 3"
+    expect desk.column("/captures?leaf=1&face=back", "items", "id") == "2"
+  })
+}
+
+test "a capture needs an open session, and a leaf that's in the book or that the session found" {
+  with_server(() => {
+    (desk, other) = (Desk(leaves: 1), Desk(leaves: 1))
+    (monday, tuesday) = (desk.open(), desk.open())
+    found = desk.find_leaf(monday, `{}`).int_at("leaves.0")
+    expect desk.shoot(monday, found, :front).status() == 201
+    expect desk.shoot(tuesday, found, :front).text_at("code") == "leaf_not_merged"
+    expect desk.shoot(monday, 2, :front).status() == 404
+    expect other.shoot(monday, 2, :front).status() == 404
+    expect other.accept(1).status() == 404 and other.reject(1).status() == 404
+
+    _ = desk.merge([monday])
+    expect desk.shoot(monday, found, :back).text_at("code") == "session_merged"
+    expect desk.shoot(tuesday, found, :back).status() == 201
+  })
+}
+
+test "a rejection is final, even if someone accepts at the same time" {
+  rejecter = each(0, 1)
+  with_server(() => {
+    desk = Desk(leaves: 1)
+    id = desk.shoot(desk.open(), 1, :front).int_at("id")
+    _ = tasks.map_index(2, i => if i == rejecter { desk.reject(id) } else { desk.accept(id) })
+    expect desk.accept(id).text_at("code") == "capture_rejected"
+    expect desk.column("/captures", "items", "verdict") == "rejected"
+  })
+}
