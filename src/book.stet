@@ -5,6 +5,7 @@ import server/http
 import server/row_ids { Id }
 import server/verbs { Verbs }
 import ./access { Viewer, Volumes }
+import ./captures
 import ./leaves
 import ./pages { Page }
 
@@ -15,6 +16,9 @@ pub fn add_routes(edit router: http.Router<Text>) {
 data Book is Json { id: Id<Volumes>, title: Text, pages: List<Page> }
 
 fn show_book(viewer: Viewer, edit tx: Tx) -> Book {
-  laid_out = pages.lay_out(leaves.in_book(edit tx, viewer.volume))
+  laid_out = pages.lay_out(
+    leaves.in_book(edit tx, viewer.volume),
+    captures.all_shots(edit tx, viewer.volume),
+  )
   Book { id: viewer.volume, title: viewer.title, pages: laid_out }
 }

@@ -9,10 +9,10 @@ import server/owned
 import server/row
 import server/row_ids { Id }
 import server/verbs { Verbs }
-import ./access { Captures, Leaves, Operator, Reviewer, Sessions, Viewer }
+import ./access { Captures, Leaves, Operator, Reviewer, Sessions, Viewer, Volumes }
 import ./leaves
 import ./sessions
-import ./shots { Verdict }
+import ./shots { Shot, Verdict }
 import ./sides { Face, Side }
 
 pub fn add_routes(edit router: http.Router<Text>) {
@@ -20,6 +20,8 @@ pub fn add_routes(edit router: http.Router<Text>) {
   router.change("POST /volumes/:volume/sessions/:session/captures", register)
   router.change("POST /volumes/:volume/captures/:capture/accept", accept)
   router.change("POST /volumes/:volume/captures/:capture/reject", reject)
+  router.change("PUT /volumes/:volume/captures/:capture/pin", pin)
+  router.change("DELETE /volumes/:volume/captures/:capture/pin", unpin)
 }
 
 const max_captures = 50_000
@@ -31,10 +33,22 @@ data Capture {
   image: Text,
   verdict: Verdict,
   reason: Text?,
+  is_pinned: Bool,
 }
 
 Capture is Json { writes_null = true }
 Capture is Row
+
+fn shot_rows(volume: Id<Volumes>) -> sql.Rows<Shot> {
+  """
+    select capture.id, leaf, face, image, verdict, is_pinned, state = 'merged' as is_merged
+    from {access.captures(volume)} join {access.sessions(volume)} on session.id = capture.session
+    """
+}
+
+pub fn all_shots(edit tx: Tx, volume: Id<Volumes>) -> List<Shot> {
+  tx.all<Shot>("select * from {shot_rows(volume)} shot")
+}
 
 data Filter is http.Query {
   session: Id<Sessions>?,
@@ -99,6 +113,27 @@ data Rejection is Json { reason: Reason }
 fn reject(reviewer: Reviewer, edit tx: Tx, capture: Id<Captures>, rejection: Rejection) {
   tx.must_change("""
     update {reviewer.volume.captures()}
-    set verdict = 'rejected', reason = {rejection.reason} where id = {capture}
+    set verdict = 'rejected', reason = {rejection.reason}, is_pinned = false where id = {capture}
     """)
+}
+
+fn pin(reviewer: Reviewer, edit tx: Tx, capture: Id<Captures>) {
+  shot = error.found(tx.find<Shot>(shot_rows(reviewer.volume.id), capture))
+  if not shot.is_usable() {
+    fail error.conflict(
+      "Only an accepted capture of a merged session can be pinned.",
+      code: "capture_not_usable",
+    )
+  }
+
+  rows = reviewer.volume.captures()
+  tx.execute("""
+    update {rows} set is_pinned = false
+    where leaf = {shot.side.leaf} and face = {shot.side.face} and is_pinned
+    """)
+  tx.execute("update {rows} set is_pinned = true where id = {capture}")
+}
+
+fn unpin(reviewer: Reviewer, edit tx: Tx, capture: Id<Captures>) {
+  tx.must_change("update {reviewer.volume.captures()} set is_pinned = false where id = {capture}")
 }

@@ -12,7 +12,7 @@ test "captures are registered, reviewed and listed" {
     (monday, tuesday) = (desk.open(), desk.open())
     expect desk.shoot(monday, 1, :front).body
       == `{"id":1,"session":1,"side":{"leaf":1,"face":"front"},"image":"1/1-front.tif",`
-        + `"verdict":"pending","reason":null}`
+        + `"verdict":"pending","reason":null,"is_pinned":false}`
     for leaf in [1, 2] { _ = desk.shoot(tuesday, leaf, :back) }
 
     expect desk.accept(1).status() == 204 and desk.reject(2).status() == 204

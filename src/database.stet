@@ -74,5 +74,14 @@ pub Migrations is db.Schema {
       "capture",
       "old.verdict <> 'rejected' or new.verdict = 'rejected'",
     ),
+    db.step(
+      "pin_captures",
+      """
+        alter table capture
+          add column is_pinned boolean not null default false,
+          add constraint pinned_is_accepted check (verdict = 'accepted' or not is_pinned);
+        create unique index one_pin_per_side on capture (leaf, face) where is_pinned
+        """,
+    ),
   ]
 }

@@ -101,3 +101,16 @@ pub fn Desk.accept(self, capture: Int) -> Reply {
 pub fn Desk.reject(self, capture: Int) -> Reply {
   @reviewer.post("{@path}/captures/{capture}/reject", `{"reason":"blurred"}`)
 }
+
+pub fn Desk.pin(self, capture: Int) -> Reply { @reviewer.put("{@path}/captures/{capture}/pin", "") }
+
+pub fn Desk.unpin(self, capture: Int) -> Reply {
+  @reviewer.delete("{@path}/captures/{capture}/pin")
+}
+
+// Shoots a side in a session of its own, accepts the capture and merges the session.
+pub fn Desk.publish(self, leaf: Int, face: Face) {
+  session = @open()
+  expect @accept(@shoot(session, leaf, face).int_at("id")).status() == 204
+  expect @merge([session]).status() == 204
+}

@@ -1,7 +1,38 @@
 // What one side's captures amount to.
 import json { Json }
 import sql { Row }
+import ./sides { Side }
 
 pub type Verdict = pending | accepted | rejected
 pub Verdict is Json
 pub Verdict is Row
+
+// A capture, with whether its session is merged. Ids rise in the order of registration.
+pub data Shot {
+  id: Int,
+  side: Side,
+  image: Text,
+  verdict: Verdict,
+  is_pinned: Bool,
+  is_merged: Bool,
+}
+
+pub Shot is Row
+
+pub fn Shot.is_usable(self) -> Bool { @verdict is :accepted and @is_merged }
+
+// Chooses among one side's shots: the pinned one, or else the latest.
+pub fn preferred(shots: [Shot]) -> Shot? {
+  claim (result is not none) == any shot in shots { shot.verdict is :accepted and shot.is_merged }
+  claim if result is some(chosen) {
+    shots.has(chosen) and chosen.verdict is :accepted and chosen.is_merged
+  }
+
+  claim every shot in shots {
+    if result is some(chosen) and shot.verdict is :accepted and shot.is_merged {
+      if shot.is_pinned == chosen.is_pinned { shot.id <= chosen.id } else { chosen.is_pinned }
+    }
+  }
+
+  shots.filter(shot => shot.is_usable()).max_by(shot => (shot.is_pinned, shot.id))
+}

@@ -1,0 +1,70 @@
+import keys
+import tasks
+import server/scenarios
+import ./museum { Desk, with_server }
+
+with scenarios
+with Keys, keys.KeyChecks = museum.fake_keys()
+
+test "a capture shows once it's accepted and merged, and a missing shot shifts nothing" {
+  with_server(() => {
+    desk = Desk(leaves: 2)
+    session = desk.open()
+    _ = desk.shoot(session, 2, :front)
+    _ = desk.shoot(session, 1, :front)
+    _ = desk.accept(1)
+    expect desk.pages("capture.id") == "- - - -"
+    _ = desk.merge([session])
+    expect desk.pages("capture.id") == "- - 1 -"
+    _ = desk.accept(2)
+    expect desk.pages("capture.image") == "1/1-front.tif - 1/2-front.tif -"
+    expect desk.pages("label") == "1 2 3 4"
+  })
+}
+
+test "a reshoot replaces a capture, and rejecting it brings the earlier one back" {
+  with_server(() => {
+    desk = Desk(leaves: 1)
+    for _ in 0..2 { desk.publish(1, :back) }
+    expect desk.pages("capture.id") == "- 2"
+    _ = desk.reject(2)
+    expect desk.pages("capture.id") == "- 1"
+    _ = desk.reject(1)
+    expect desk.pages("capture.id") == "- -"
+  })
+}
+
+test "a pin outranks later captures until it's moved, removed or rejected" {
+  with_server(() => {
+    desk = Desk(leaves: 1)
+    for _ in 0..3 { desk.publish(1, :front) }
+    for _ in 0..2 { desk.publish(1, :back) }
+    expect desk.pin(4).status() == 204 and desk.pin(1).status() == 204
+    expect desk.pages("capture.id") == "1 4"
+    expect desk.pin(2).status() == 204 and desk.pages("capture.id") == "2 4"
+    expect desk.reject(2).status() == 204 and desk.pages("capture.id") == "3 4"
+    expect desk.unpin(4).status() == 204 and desk.pages("capture.id") == "3 5"
+  })
+}
+
+test "only an accepted capture of a merged session can be pinned" {
+  with_server(() => {
+    desk = Desk(leaves: 1)
+    (merged, open) = (desk.open(), desk.open())
+    for session in [merged, merged, open] { _ = desk.shoot(session, 1, :front) }
+    _ = desk.merge([merged])
+    _ = desk.reject(2)
+    _ = desk.accept(3)
+    for id in 1..=3 { expect desk.pin(id).text_at("code") == "capture_not_usable" }
+    expect desk.pin(4).status() == 404
+  })
+}
+
+test "reviewers who pin at the same time leave one pin" {
+  with_server(() => {
+    desk = Desk(leaves: 1)
+    for _ in 0..3 { desk.publish(1, :front) }
+    expect tasks.map_index(3, i => desk.pin(i + 1).status()) == [204, 204, 204]
+    expect desk.get("/captures").body.count(`"is_pinned":true`) == 1
+  })
+}
