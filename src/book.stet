@@ -11,14 +11,19 @@ import ./pages { Page }
 
 pub fn add_routes(edit router: http.Router<Text>) {
   router.query("GET /volumes/:volume", show_book)
+  router.query("GET /volumes/:volume/shooting-list", show_shooting_list)
 }
 
 data Book is Json { id: Id<Volumes>, title: Text, pages: List<Page> }
 
 fn show_book(viewer: Viewer, edit tx: Tx) -> Book {
-  laid_out = pages.lay_out(
-    leaves.in_book(edit tx, viewer.volume),
-    captures.all_shots(edit tx, viewer.volume),
-  )
-  Book { id: viewer.volume, title: viewer.title, pages: laid_out }
+  Book { id: viewer.volume, title: viewer.title, pages: lay_out(edit tx, viewer.volume) }
+}
+
+fn show_shooting_list(viewer: Viewer, edit tx: Tx) -> pages.ShootingList {
+  pages.shooting_list(lay_out(edit tx, viewer.volume))
+}
+
+fn lay_out(edit tx: Tx, volume: Id<Volumes>) -> List<Page> {
+  pages.lay_out(leaves.in_book(edit tx, volume), captures.all_shots(edit tx, volume))
 }

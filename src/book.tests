@@ -68,3 +68,25 @@ test "reviewers who pin at the same time leave one pin" {
     expect desk.get("/captures").body.count(`"is_pinned":true`) == 1
   })
 }
+
+test "the shooting list has the sides to shoot, and those that wait for a review or a merge" {
+  with_server(() => {
+    desk = Desk(leaves: 3)
+    desk.publish(1, :front)
+    session = desk.open()
+    _ = desk.reject(desk.shoot(session, 2, :front).int_at("id"))
+    _ = desk.shoot(session, 2, :back)
+    _ = desk.accept(desk.shoot(session, 3, :front).int_at("id"))
+    expect desk.pages("status")
+      == "ready never_shot all_rejected awaiting_review awaiting_merge never_shot"
+    expect desk.column("/shooting-list", "to_shoot", "label") == "2 3 6"
+    expect desk.column("/shooting-list", "waiting", "label") == "4 5"
+
+    _ = desk.find_leaf(session, `{"before":1}`)
+    _ = desk.merge([session])
+    _ = desk.reject(1)
+    expect desk.column("/shooting-list", "to_shoot", "label") == "1 2 3 4 5 8"
+    expect desk.get("/shooting-list").json_at("waiting")
+      == `[{"position":6,"side":{"leaf":2,"face":"back"},"label":"6","status":"awaiting_review"}]`
+  })
+}

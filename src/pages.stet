@@ -3,7 +3,7 @@ import json { Json }
 import server/row_ids { Id }
 import ./access { Leaves }
 import ./labels { Numbering }
-import ./shots { Shot }
+import ./shots { Shot, Status }
 import ./sides { Side }
 
 pub data Leaf { id: Id<Leaves>, numbering: Numbering }
@@ -11,7 +11,7 @@ pub data Leaf { id: Id<Leaves>, numbering: Numbering }
 pub data Picture { id: Int, image: Text }
 
 // `position` counts every side of the book from 1, whatever its label is.
-pub data Page { position: Int, side: Side, label: Text?, capture: Picture? }
+pub data Page { position: Int, side: Side, label: Text?, status: Status, capture: Picture? }
 pub Page is Json { writes_null = true }
 
 pub fn lay_out(leaves: [Leaf], taken: [Shot]) -> List<Page> {
@@ -31,6 +31,14 @@ pub fn lay_out(leaves: [Leaf], taken: [Shot]) -> List<Page> {
 
   claim every page in result { is_pictured_right(page, taken) }
 
+  // A side needs shooting exactly if it has no capture but rejected ones.
+  claim every page in result {
+    page.status.needs_shooting
+      == every shot in taken { shot.side != page.side or shot.verdict is :rejected }
+  }
+
+  claim every page in result { (page.status is :ready) == (page.capture is not none) }
+
   by_side = taken.group_by(shot => shot.side)
   marks = labels.marks(leaves.map(leaf => leaf.numbering))
   List.filled_by(2 * leaves.size, at => {
@@ -43,7 +51,7 @@ pub fn lay_out(leaves: [Leaf], taken: [Shot]) -> List<Page> {
 
 fn page_of(position: Int, side: Side, take label: Text?, own: [Shot]) -> Page {
   capture = shots.preferred(own).map(shot => Picture { id: shot.id, image: shot.image })
-  Page { position, side, label, capture }
+  Page { position, side, label, status: shots.status(own), capture }
 }
 
 spec fn may_show(page: Page, shot: Shot) -> Bool {
@@ -55,5 +63,37 @@ spec fn is_pictured_right(page: Page, taken: [Shot]) -> Bool {
   shown = page.capture else return every shot in taken { not may_show(page, shot) }
   any shot in taken {
     shot.id == shown.id and shot.image == shown.image and may_show(page, shot)
+  }
+}
+
+pub data Gap { position: Int, side: Side, label: Text?, status: Status }
+pub Gap is Json { writes_null = true }
+
+// `waiting` keeps a forgotten review or an abandoned session from hiding a gap in the book.
+pub data ShootingList { to_shoot: List<Gap>, waiting: List<Gap> }
+pub ShootingList is Json
+
+fn Page.gap(self) -> Gap {
+  Gap { position: @position, side: @side, label: @label, status: @status }
+}
+
+pub fn shooting_list(pages: [Page]) -> ShootingList {
+  claim every page in pages {
+    if page.status.needs_shooting {
+      any gap in result.to_shoot { gap.side == page.side }
+    } else {
+      page.status is :ready or any gap in result.waiting { gap.side == page.side }
+    }
+  }
+
+  claim every gap in result.to_shoot {
+    any page in pages { page.side == gap.side and page.status.needs_shooting }
+  }
+
+  ShootingList {
+    to_shoot: pages.filter(page => page.status.needs_shooting).map(page => page.gap()),
+    waiting: pages
+      .filter(page => page.status is :awaiting_review | :awaiting_merge)
+      .map(page => page.gap()),
   }
 }

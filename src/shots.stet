@@ -36,3 +36,24 @@ pub fn preferred(shots: [Shot]) -> Shot? {
 
   shots.filter(shot => shot.is_usable()).max_by(shot => (shot.is_pinned, shot.id))
 }
+
+pub table Status  | needs_shooting: Bool {
+  never_shot      | true
+  all_rejected    | true
+  awaiting_review | false
+  awaiting_merge  | false
+  ready           | false
+}
+
+pub Status is Json
+
+// How far the best of one side's shots has come.
+pub fn status(shots: [Shot]) -> Status {
+  claim result.needs_shooting == every shot in shots { shot.verdict is :rejected }
+  claim (result is :ready) == (preferred(shots) is not none)
+
+  if shots.any(shot => shot.is_usable()) { return :ready }
+  if shots.any(shot => shot.verdict is :accepted) { return :awaiting_merge }
+  if shots.any(shot => shot.verdict is :pending) { return :awaiting_review }
+  if shots.is_empty() { :never_shot } else { :all_rejected }
+}
