@@ -193,3 +193,18 @@ pub fn captures(volume: Id<Volumes>) -> sql.Rows<Captures> {
 pub fn Locked.captures(self) -> sql.Writable<Captures, sql.Everyone> {
   Captures.rows().restrict_to("volume_id = {@id}")
 }
+
+pub type Transcriptions {}
+
+Transcriptions is tables.Shared {
+  name = "transcription"
+  fixed = ["volume_id"]
+}
+
+pub fn transcriptions(volume: Id<Volumes>) -> sql.Rows<Transcriptions> {
+  Transcriptions.rows().where("volume_id = {volume}").read_only()
+}
+
+pub fn Locked.transcriptions(self) -> sql.Writable<Transcriptions, sql.Everyone> {
+  Transcriptions.rows().restrict_to("volume_id = {@id}")
+}

@@ -8,6 +8,8 @@ import ./access { Viewer, Volumes }
 import ./captures
 import ./leaves
 import ./pages { Page }
+import ./sides { Side }
+import ./transcriptions
 
 pub fn add_routes(edit router: http.Router<Text>) {
   router.query("GET /volumes/:volume", show_book)
@@ -17,13 +19,14 @@ pub fn add_routes(edit router: http.Router<Text>) {
 data Book is Json { id: Id<Volumes>, title: Text, pages: List<Page> }
 
 fn show_book(viewer: Viewer, edit tx: Tx) -> Book {
-  Book { id: viewer.volume, title: viewer.title, pages: lay_out(edit tx, viewer.volume) }
+  texts = transcriptions.by_side(edit tx, viewer.volume)
+  Book { id: viewer.volume, title: viewer.title, pages: lay_out(edit tx, viewer.volume, texts) }
 }
 
 fn show_shooting_list(viewer: Viewer, edit tx: Tx) -> pages.ShootingList {
-  pages.shooting_list(lay_out(edit tx, viewer.volume))
+  pages.shooting_list(lay_out(edit tx, viewer.volume, texts: Map()))
 }
 
-fn lay_out(edit tx: Tx, volume: Id<Volumes>) -> List<Page> {
-  pages.lay_out(leaves.in_book(edit tx, volume), captures.all_shots(edit tx, volume))
+fn lay_out(edit tx: Tx, volume: Id<Volumes>, texts: Map<Side, Text>) -> List<Page> {
+  pages.lay_out(leaves.in_book(edit tx, volume), captures.all_shots(edit tx, volume), texts)
 }

@@ -83,5 +83,17 @@ pub Migrations is db.Schema {
         create unique index one_pin_per_side on capture (leaf, face) where is_pinned
         """,
     ),
+    db.step(
+      "create_transcription",
+      """
+        create table transcription (
+          volume_id bigint not null,
+          leaf bigint not null,
+          face text not null check (face in ('front', 'back')),
+          text text not null,
+          primary key (volume_id, leaf, face),
+          foreign key (volume_id, leaf) references leaf (volume_id, id))
+        """,
+    ),
   ]
 }

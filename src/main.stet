@@ -15,6 +15,7 @@ import ./captures
 import ./database
 import ./leaves
 import ./sessions
+import ./transcriptions
 import ./volumes
 
 fn add_routes(edit router: http.Router<Text>) {
@@ -24,6 +25,7 @@ fn add_routes(edit router: http.Router<Text>) {
   book.add_routes(edit router)
   sessions.add_routes(edit router)
   captures.add_routes(edit router)
+  transcriptions.add_routes(edit router)
   router.health("/healthz", () => true)
 }
 
@@ -37,7 +39,7 @@ pub fn main() {
     fail config.invalid("ADMIN_TOKEN", "it's under 16 bytes, so it could be guessed")
   }
 
-  http_config = http.Config { max_body: 65_536, staff_role: Int(Role.admin) }
+  http_config = http.Config { max_body: 1 << 20, staff_role: Int(Role.admin) }
 
   // Check the settings first, since a migration can't be undone.
   http_config.validate(host)

@@ -114,3 +114,8 @@ pub fn Desk.publish(self, leaf: Int, face: Face) {
   expect @accept(@shoot(session, leaf, face).int_at("id")).status() == 204
   expect @merge([session]).status() == 204
 }
+
+pub fn Desk.transcribe(self, leaf: Int, face: Face, text: Str) -> Reply {
+  body = json.object().put("text", text).finish()
+  @curator.put("{@path}/leaves/{leaf}/{face.name}/transcription", body)
+}

@@ -11,10 +11,18 @@ pub data Leaf { id: Id<Leaves>, numbering: Numbering }
 pub data Picture { id: Int, image: Text }
 
 // `position` counts every side of the book from 1, whatever its label is.
-pub data Page { position: Int, side: Side, label: Text?, status: Status, capture: Picture? }
+pub data Page {
+  position: Int,
+  side: Side,
+  label: Text?,
+  status: Status,
+  capture: Picture?,
+  transcription: Text?,
+}
+
 pub Page is Json { writes_null = true }
 
-pub fn lay_out(leaves: [Leaf], taken: [Shot]) -> List<Page> {
+pub fn lay_out(leaves: [Leaf], taken: [Shot], texts: Map<Side, Text>) -> List<Page> {
   // Each leaf gives its front and then its back, and there are no other pages.
   claim result.size == 2 * leaves.size
   claim every i, leaf in leaves {
@@ -30,6 +38,7 @@ pub fn lay_out(leaves: [Leaf], taken: [Shot]) -> List<Page> {
   }
 
   claim every page in result { is_pictured_right(page, taken) }
+  claim every page in result { page.transcription == texts.get(page.side) }
 
   // A side needs shooting exactly if it has no capture but rejected ones.
   claim every page in result {
@@ -44,14 +53,16 @@ pub fn lay_out(leaves: [Leaf], taken: [Shot]) -> List<Page> {
   List.filled_by(2 * leaves.size, at => {
     side = Side { leaf: leaves[at / 2].id, face: if at % 2 == 0 { :front } else { :back } }
     mark = marks[at / 2]
-    label = if side.face is :front { mark?.front() } else { mark?.back() }
-    page_of(at + 1, side, label, by_side.get(side) else [])
+    own: [Shot] = by_side.get(side) else []
+    Page {
+      position: at + 1,
+      side,
+      label: if side.face is :front { mark?.front() } else { mark?.back() },
+      status: shots.status(own),
+      capture: shots.preferred(own).map(shot => Picture { id: shot.id, image: shot.image }),
+      transcription: texts.get(side),
+    }
   })
-}
-
-fn page_of(position: Int, side: Side, take label: Text?, own: [Shot]) -> Page {
-  capture = shots.preferred(own).map(shot => Picture { id: shot.id, image: shot.image })
-  Page { position, side, label, status: shots.status(own), capture }
 }
 
 spec fn may_show(page: Page, shot: Shot) -> Bool {
