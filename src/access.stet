@@ -208,3 +208,18 @@ pub fn transcriptions(volume: Id<Volumes>) -> sql.Rows<Transcriptions> {
 pub fn Locked.transcriptions(self) -> sql.Writable<Transcriptions, sql.Everyone> {
   Transcriptions.rows().restrict_to("volume_id = {@id}")
 }
+
+pub type Entries {}
+
+Entries is tables.Shared {
+  name = "entry"
+  fixed = ["volume_id"]
+}
+
+pub fn entries(volume: Id<Volumes>) -> sql.Rows<Entries> {
+  Entries.rows().where("volume_id = {volume}").read_only()
+}
+
+pub fn Locked.entries(self) -> sql.Writable<Entries, sql.Everyone> {
+  Entries.rows().restrict_to("volume_id = {@id}")
+}

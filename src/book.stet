@@ -6,8 +6,10 @@ import server/row_ids { Id }
 import server/verbs { Verbs }
 import ./access { Viewer, Volumes }
 import ./captures
+import ./contents
 import ./leaves
 import ./pages { Page }
+import ./ranges
 import ./sides { Side }
 import ./transcriptions
 
@@ -16,11 +18,18 @@ pub fn add_routes(edit router: http.Router<Text>) {
   router.query("GET /volumes/:volume/shooting-list", show_shooting_list)
 }
 
-data Book is Json { id: Id<Volumes>, title: Text, pages: List<Page> }
+data Book is Json {
+  id: Id<Volumes>,
+  title: Text,
+  pages: List<Page>,
+  contents: List<ranges.Located>,
+}
 
 fn show_book(viewer: Viewer, edit tx: Tx) -> Book {
   texts = transcriptions.by_side(edit tx, viewer.volume)
-  Book { id: viewer.volume, title: viewer.title, pages: lay_out(edit tx, viewer.volume, texts) }
+  laid_out = lay_out(edit tx, viewer.volume, texts)
+  located = ranges.table_of_contents(contents.all_entries(edit tx, viewer.volume), laid_out)
+  Book { id: viewer.volume, title: viewer.title, pages: laid_out, contents: located }
 }
 
 fn show_shooting_list(viewer: Viewer, edit tx: Tx) -> pages.ShootingList {

@@ -95,5 +95,32 @@ pub Migrations is db.Schema {
           foreign key (volume_id, leaf) references leaf (volume_id, id))
         """,
     ),
+    db.step(
+      "create_entry",
+      """
+        create table entry (
+          id bigserial primary key,
+          volume_id bigint not null,
+          title text not null,
+          first_leaf bigint not null,
+          first_face text not null check (first_face in ('front', 'back')),
+          last_leaf bigint not null,
+          last_face text not null check (last_face in ('front', 'back')),
+          foreign key (volume_id, first_leaf) references leaf (volume_id, id),
+          foreign key (volume_id, last_leaf) references leaf (volume_id, id));
+        create index entry_by_volume on entry (volume_id);
+        create index entry_by_first_leaf on entry (first_leaf);
+        create index entry_by_last_leaf on entry (last_leaf)
+        """,
+    ),
+    db_rules.always(
+      "entry_runs_forward",
+      "entry",
+      """
+        ((select place from leaf where id = entry.first_leaf), first_face = 'back')
+          <= ((select place from leaf where id = entry.last_leaf), last_face = 'back')
+        """,
+      message: "A contents entry can't end before it starts.",
+    ),
   ]
 }

@@ -12,6 +12,7 @@ import ./access { Role }
 import ./accounts
 import ./book
 import ./captures
+import ./contents
 import ./database
 import ./leaves
 import ./sessions
@@ -26,6 +27,7 @@ fn add_routes(edit router: http.Router<Text>) {
   sessions.add_routes(edit router)
   captures.add_routes(edit router)
   transcriptions.add_routes(edit router)
+  contents.add_routes(edit router)
   router.health("/healthz", () => true)
 }
 

@@ -2,12 +2,13 @@
 import json
 import keys { FakeKeys }
 import server/db { Schema }
+import server/row_ids { Id }
 import server/scenarios { Reply, TestClient, as_user }
 import server/test_db
-import ./access { Role }
+import ./access { Leaves, Role }
 import ./database
 import ./main
-import ./sides { Face }
+import ./sides { Face, Side }
 
 const admin_token: Str = "the admin's token for tests"
 
@@ -86,11 +87,11 @@ pub fn Desk.merge(self, sessions: [Int]) -> Reply {
   @curator.post("{@path}/merge", json.object().put("sessions", sessions).finish())
 }
 
+fn side(leaf: Int, face: Face) -> Side { Side { leaf: Id<Leaves>(leaf), face } }
+
 pub fn Desk.shoot(self, session: Int, leaf: Int, face: Face) -> Reply {
-  body = json
-    .object()
-    .object("side", json.object().put("leaf", leaf).put("face", face))
-    .put("image", "{session}/{leaf}-{face.name}.tif")
+  body =
+    json.object().put("side", side(leaf, face)).put("image", "{session}/{leaf}-{face.name}.tif")
   @operator.post("{@path}/sessions/{session}/captures", body.finish())
 }
 
@@ -118,4 +119,16 @@ pub fn Desk.publish(self, leaf: Int, face: Face) {
 pub fn Desk.transcribe(self, leaf: Int, face: Face, text: Str) -> Reply {
   body = json.object().put("text", text).finish()
   @curator.put("{@path}/leaves/{leaf}/{face.name}/transcription", body)
+}
+
+pub fn entry(title: Str, first: (Int, Face), last: (Int, Face)) -> Text {
+  json.object()
+    .put("title", title)
+    .put("first", side(first.0, first.1))
+    .put("last", side(last.0, last.1))
+    .finish()
+}
+
+pub fn Desk.add_entry(self, title: Str, first: (Int, Face), last: (Int, Face)) -> Reply {
+  @curator.post("{@path}/contents", entry(title, first, last))
 }
