@@ -13,6 +13,7 @@ import ./accounts
 import ./book
 import ./captures
 import ./contents
+import ./corrections
 import ./database
 import ./leaves
 import ./sessions
@@ -28,6 +29,7 @@ fn add_routes(edit router: http.Router<Text>) {
   captures.add_routes(edit router)
   transcriptions.add_routes(edit router)
   contents.add_routes(edit router)
+  corrections.add_routes(edit router)
   router.health("/healthz", () => true)
 }
 

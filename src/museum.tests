@@ -132,3 +132,9 @@ pub fn entry(title: Str, first: (Int, Face), last: (Int, Face)) -> Text {
 pub fn Desk.add_entry(self, title: Str, first: (Int, Face), last: (Int, Face)) -> Reply {
   @curator.post("{@path}/contents", entry(title, first, last))
 }
+
+pub fn Desk.remove(self, leaf: Int) -> Reply { @curator.delete("{@path}/leaves/{leaf}") }
+
+pub fn Desk.fold(self, leaf: Int, into: Int) -> Reply {
+  @curator.post("{@path}/leaves/{leaf}/fold", json.object().put("into", into).finish())
+}

@@ -1,0 +1,80 @@
+import keys
+import tasks
+import server/scenarios
+import ./museum { Desk, with_server }
+
+with scenarios
+with Keys, keys.KeyChecks = museum.fake_keys()
+
+test "only a leaf that nothing depends on can be removed" {
+  with_server(() => {
+    desk = Desk(leaves: 6)
+    _ = desk.shoot(desk.open(), 1, :front)
+    _ = desk.transcribe(2, :back, "Rosa")
+    _ = desk.add_entry("Herbs", (3, :front), (5, :back))
+    _ = desk.number(6, `{"type":"restarts","style":"roman"}`)
+    for leaf in [1, 2, 3, 5, 6] { expect desk.remove(leaf).text_at("code") == "leaf_in_use" }
+    expect desk.remove(4).status() == 204 and desk.remove(4).status() == 404
+    expect desk.pages("label") == "1 2 3 4 5 6 7 8 i ii"
+    expect desk.column("", "contents", "last.label") == "8"
+  })
+}
+
+test "folding a doubled leaf moves its captures, transcriptions, chapters and numbering" {
+  with_server(() => {
+    desk = Desk(leaves: 3)
+    for leaf in [2, 1] { desk.publish(leaf, :front) }
+    for leaf in [1, 2] { desk.publish(leaf, :back) }
+    for id in [1, 2, 3] { _ = desk.pin(id) }
+    for leaf in [1, 2] { _ = desk.transcribe(leaf, :front, "Rosa") }
+    _ = desk.transcribe(1, :back, "Viola")
+    _ = desk.add_entry("Herbs", (1, :front), (1, :back))
+    _ = desk.number(1, `{"type":"restarts","style":"folio"}`)
+
+    expect desk.fold(1, into: 2).status() == 204
+    expect desk.pages("side.leaf") == "2 2 3 3" and desk.pages("label") == "1r 1v 2r 2v"
+    expect desk.pages("capture.id") == "1 3 - -"
+    expect desk.pages("transcription") == "Rosa Viola - -"
+    expect desk.column("", "contents", "last.label") == "1v"
+    expect desk.column("/captures", "items", "side.leaf") == "2 2 2 2"
+  })
+}
+
+test "a fold that would lose work or reverse a chapter changes nothing" {
+  with_server(() => {
+    desk = Desk(leaves: 4)
+    desk.publish(1, :front)
+    _ = desk.find_leaf(desk.open(), `{}`)
+    for leaf in [1, 2] { _ = desk.transcribe(leaf, :front, "reading {leaf}") }
+    _ = desk.add_entry("Herbs", (1, :front), (2, :back))
+    _ = desk.number(3, `{"type":"unnumbered"}`)
+    _ = desk.number(4, `{"type":"restarts","style":"roman"}`)
+
+    before = desk.get("").body
+    expect desk.fold(1, into: 1).status() == 400
+    expect desk.fold(1, into: 2).text_at("code") == "transcriptions_differ"
+    expect desk.fold(1, into: 3).text_at("error") == "A contents entry can't end before it starts."
+    expect desk.fold(4, into: 3).text_at("code") == "numberings_differ"
+    expect desk.fold(1, into: 5).text_at("code") == "leaf_not_merged"
+    expect desk.get("").body == before
+  })
+}
+
+test "work that races a fold is either moved or refused" {
+  turn = each(0..3)
+  with_server(() => {
+    desk = Desk(leaves: 2)
+    session = desk.open()
+    statuses = tasks.map_index(3, i => match (i + turn) % 3 {
+      0 => desk.fold(1, into: 2).status()
+      1 => desk.transcribe(1, :back, "Rosa").status()
+      else => desk.shoot(session, 1, :front).status()
+    })
+
+    (folded, transcribed, shot) =
+      (statuses[(3 - turn) % 3], statuses[(4 - turn) % 3], statuses[(5 - turn) % 3])
+    expect folded == 204
+    expect (transcribed, desk.pages("transcription")) is (204, "- Rosa") | (404, "- -")
+    expect (shot, desk.column("/captures", "items", "side.leaf")) is (201, "2") | (404, "")
+  })
+}
