@@ -1,0 +1,83 @@
+import json
+import keys
+import server/access_test { Customer }
+import server/request_search { Seed }
+import server/scenarios { anonymous }
+import ./museum { Desk, admin, hire, with_server }
+
+with scenarios
+with Keys, keys.KeyChecks = museum.fake_keys()
+
+const writes: List<(Role, Text, Text)> = [
+  (:operator, "POST", "/sessions"),
+  (:operator, "POST", "/sessions/9/leaves"),
+  (:operator, "POST", "/sessions/9/captures"),
+  (:reviewer, "POST", "/captures/9/accept"),
+  (:reviewer, "POST", "/captures/9/reject"),
+  (:reviewer, "PUT", "/captures/9/pin"),
+  (:reviewer, "DELETE", "/captures/9/pin"),
+  (:curator, "POST", "/merge"),
+  (:curator, "POST", "/leaves"),
+  (:curator, "PATCH", "/leaves/9"),
+  (:curator, "DELETE", "/leaves/9"),
+  (:curator, "POST", "/leaves/9/fold"),
+  (:curator, "PUT", "/leaves/9/front/transcription"),
+  (:curator, "DELETE", "/leaves/9/front/transcription"),
+  (:curator, "POST", "/contents"),
+  (:curator, "PUT", "/contents/9"),
+  (:curator, "DELETE", "/contents/9"),
+]
+
+test "each write is open to its own role and an admin, and to nobody else" {
+  with_server(() => {
+    desk = Desk(leaves: 0)
+    for role in Role.all {
+      client = hire(role.name, role)
+      for (job, method, path) in writes {
+        is_refused = client.call(method, "{desk.path}{path}", "").status() == 403
+        expect is_refused == (role != job and role != :admin)
+        expect anonymous().call(method, "{desk.path}{path}", "").status() == 401
+      }
+    }
+  })
+}
+
+// Passes through each state, so that the generated requests have something to work on.
+fn set_up_team(name: Str) -> Customer {
+  curator = hire("{name} curator", :curator)
+  id = curator.post("/volumes", json.object().put("title", name).finish()).int_at("id")
+  desk = Desk {
+    path: "/volumes/{id}",
+    curator,
+    operator: hire("{name} operator", :operator),
+    reviewer: hire("{name} reviewer", :reviewer),
+  }
+
+  added = desk.insert(`{"count":6}`)
+  leaf = added.int_at("leaves.0")
+  (merged, open) = (desk.open(), desk.open())
+  capture = desk.shoot(merged, leaf, :front).int_at("id")
+  _ = desk.accept(capture)
+  _ = desk.merge([merged])
+  _ = desk.pin(capture)
+  _ = desk.find_leaf(open, `{}`)
+  _ = desk.reject(desk.shoot(open, leaf, :back).int_at("id"))
+  _ = desk.transcribe(leaf, :front, name)
+  _ = desk.get("/leaves/{leaf}/front/transcription")
+  _ = desk.number(leaf, `{"type":"restarts","style":"roman"}`)
+  _ = desk.add_entry(name, (leaf, :front), (added.int_at("leaves.1"), :back))
+  _ = desk.fold(added.int_at("leaves.2"), into: leaf)
+  _ = desk.remove(added.int_at("leaves.3"))
+  Customer { people: [desk.curator, desk.operator, desk.reviewer] }
+}
+
+test "no route shows anything to someone who isn't signed in" {
+  set_time_limit(5m)
+  access_test.run(with_server, set_up_team, [:shared("/volumes/*"), :untested("/accounts/*")])
+}
+
+test "no generated request gets a 500" (seed: Seed) {
+  set_time_limit(5m)
+  admins_only = ["POST /accounts", "POST /accounts/:id/token", "DELETE /accounts/:id/token"]
+  request_search.run(with_server, seed, set_up_team, except: admins_only, requests: 300)
+}
