@@ -14,8 +14,11 @@ import ./sides { Side }
 import ./transcriptions
 
 pub fn add_routes(edit router: http.Router<Text>) {
-  router.query("GET /volumes/:volume", show_book)
-  router.query("GET /volumes/:volume/shooting-list", show_shooting_list)
+  // These read a whole volume. test/largest.py tries the largest that the quotas allow.
+  router.with(http.Options { cpu: 10s, memory: 2 << 30 }, group => {
+    group.query("GET /volumes/:volume", show_book)
+    group.query("GET /volumes/:volume/shooting-list", show_shooting_list)
+  })
 }
 
 data Book is Json {

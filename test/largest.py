@@ -1,0 +1,98 @@
+#!/usr/bin/env python3
+"""Fills one volume to every limit, and sends the built server each kind of request about it."""
+import json
+import os
+import subprocess
+import time
+import urllib.error
+import urllib.request
+
+TOKEN = "an-admin-token-for-scripts"
+VOLUME = "/volumes/1"
+
+
+def call(status, method, path, body=None):
+    data = None if body is None else json.dumps(body).encode()
+    headers = {"Authorization": f"Bearer {TOKEN}", "Content-Type": "application/json"}
+    request = urllib.request.Request(os.environ["URL"] + path, data, headers, method=method)
+    started = time.monotonic()
+    try:
+        reply = urllib.request.urlopen(request, timeout=120)
+    except urllib.error.HTTPError as refusal:
+        reply = refusal
+    text = reply.read()
+    print(f"{time.monotonic() - started:6.2f} s {len(text):10} bytes  {method} {path}", flush=True)
+    assert reply.status == status, (reply.status, text[:300])
+    return json.loads(text) if text else None
+
+
+def wait_for_server():
+    for _ in range(300):
+        try:
+            return urllib.request.urlopen(os.environ["URL"] + "/healthz").close()
+        except OSError:
+            time.sleep(0.1)
+    raise SystemExit("The server didn't start.")
+
+
+def side(leaf, face="front"):
+    return {"leaf": leaf, "face": face}
+
+
+def fill():
+    """Leaves room for one more of each thing. JSON spells chr(1) in six bytes, the worst case."""
+    subprocess.run(["psql", os.environ["DATABASE_URL"], "-qc", """
+        insert into capture (volume_id, session, leaf, face, image, verdict)
+          select 1, 1, n / 2 % 4999 + 1, (array['front', 'back'])[n % 2 + 1],
+            repeat(chr(1), 1000), 'accepted'
+          from generate_series(1, 49999) n;
+        insert into transcription (volume_id, leaf, face, text)
+          select 1, n, 'front', repeat(chr(1), 100000) from generate_series(1, 319) n;
+        insert into entry (volume_id, title, first_leaf, first_face, last_leaf, last_face)
+          select 1, repeat(chr(1), 500), n, 'front', 4999, 'back' from generate_series(1, 4999) n
+        """], check=True)
+
+
+def exercise():
+    call(201, "POST", "/volumes", {"title": "Herbal"})
+    call(201, "POST", f"{VOLUME}/leaves", {"count": 4999})
+    call(201, "POST", f"{VOLUME}/sessions", {"name": "Monday"})
+    fill()
+
+    # The last of each fits, and the one after it doesn't.
+    for path, body in [
+        ("sessions/1/leaves", {"before": 1}),
+        ("sessions/1/captures", {"side": side(1), "image": "last.tif"}),
+        ("contents", {"title": "Last", "first": side(1), "last": side(2)}),
+    ]:
+        call(201, "POST", f"{VOLUME}/{path}", body)
+        assert call(409, "POST", f"{VOLUME}/{path}", body)["code"] == "volume_full"
+    for _ in range(2):
+        call(204, "PUT", f"{VOLUME}/leaves/1/back/transcription", {"text": "\x01" * 100_000})
+    call(409, "PUT", f"{VOLUME}/leaves/2/back/transcription", {"text": "x"})
+
+    assert len(call(200, "GET", f"{VOLUME}/shooting-list")["waiting"]) == 9998
+    call(204, "POST", f"{VOLUME}/merge", {"sessions": [1]})
+    call(204, "POST", f"{VOLUME}/captures/50000/accept")
+    call(204, "PUT", f"{VOLUME}/captures/50000/pin")
+    call(204, "POST", f"{VOLUME}/captures/1/reject", {"reason": "blurred"})
+
+    book = call(200, "GET", VOLUME)
+    assert [page["label"] for page in book["pages"]] == [str(n) for n in range(1, 10_001)]
+    assert book["pages"][2]["capture"] == {"id": 50_000, "image": "last.tif"}
+    assert len(book["contents"]) == 5000 and book["contents"][0]["first"]["label"] == "3"
+    assert len(call(200, "GET", f"{VOLUME}/shooting-list")["to_shoot"]) == 2
+    assert len(call(200, "GET", f"{VOLUME}/leaves")["items"]) == 5000
+    assert len(call(200, "GET", f"{VOLUME}/captures")["items"]) == 500
+
+    call(204, "POST", f"{VOLUME}/leaves/4999/fold", {"into": 4998})
+    call(204, "DELETE", f"{VOLUME}/leaves/5000")
+
+
+server = subprocess.Popen([os.environ["PROGRAM"]], env={**os.environ, "ADMIN_TOKEN": TOKEN})
+try:
+    wait_for_server()
+    exercise()
+finally:
+    server.terminate()
+    server.wait()
