@@ -69,11 +69,19 @@ spec fn may_show(page: Page, shot: Shot) -> Bool {
   shot.side == page.side and shot.verdict is :accepted and shot.is_merged
 }
 
-// A page shows an accepted and merged capture of its own side, unless there's none.
+spec fn is_best(page: Page, chosen: Shot, taken: [Shot]) -> Bool {
+  may_show(page, chosen) and every rival in taken {
+    if may_show(page, rival) {
+      if rival.is_pinned == chosen.is_pinned { rival.id <= chosen.id } else { chosen.is_pinned }
+    }
+  }
+}
+
+// A page shows the best accepted and merged capture of its own side, unless there's none.
 spec fn is_pictured_right(page: Page, taken: [Shot]) -> Bool {
   shown = page.capture else return every shot in taken { not may_show(page, shot) }
   any shot in taken {
-    shot.id == shown.id and shot.image == shown.image and may_show(page, shot)
+    shot.id == shown.id and shot.image == shown.image and is_best(page, shot, taken)
   }
 }
 
