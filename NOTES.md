@@ -12,3 +12,16 @@
 4. A chapter starts and ends on the sides that I chose, and never runs backward.
 5. Page labels follow the order of the leaves, with no number skipped or repeated unless I restart the numbering.
 6. A side with no usable shot is always on the shooting list.
+
+## Other rules
+- A merge takes all of its sessions or none, and can't be undone. A merged session takes no more captures or leaves, but its captures can still be reviewed.
+- Until its session is merged, a found leaf isn't in the book or on the shooting list. Only that session can shoot it, and no chapter can start or end on it.
+- A rejection is final, and removes the capture's pin. To undo one, or to mend a capture on the wrong side, register the image again.
+- One image may be registered more than once, as for a photograph of two facing pages.
+- A restart stays with its leaf, so a leaf inserted just before it continues the earlier numbering. Of several leaves inserted together, only the first restarts.
+- Contents entries may nest and overlap. A leaf inserted between two chapters belongs to neither until a curator extends one.
+- A leaf can't be removed if it has a capture (even a rejected one), a transcription, an entry's end or a restart. Fold it instead.
+- To move a leaf, insert a new one at the right place, and fold the old one into it.
+- A fold is refused if a face has two different transcriptions, if the leaves' numberings differ and neither just continues, or if a chapter would run backward. Where both leaves have a pin, the kept leaf's stands.
+- A leaf can only be folded into one that's in the book, or that awaits the same session.
+- If two curators save the same transcription or entry, the later save wins.

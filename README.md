@@ -1,3 +1,80 @@
 # Page Captures and Reshoots
 
-An HTTP service on Postgres that combines photography sessions into one ordered book.
+An HTTP service on Postgres that combines photography sessions into one ordered book. Operators register captures against the front or back of a leaf, reviewers accept or reject them, and curators merge the sessions. Page labels, chapters and transcriptions stay right through reshoots, missed leaves and doubled ones.
+
+## Running it
+It needs Postgres 14 or later, and creates its own tables. HOST and PORT default to 127.0.0.1 and 8080.
+
+    stet build
+    export ADMIN_TOKEN=$(openssl rand -hex 16)
+    DATABASE_URL=postgres://user:password@localhost/captures tmp/main &
+
+This makes a volume of two leaves, and then finds and shoots one that was missed between them:
+
+    api() { curl -s -H "Authorization: Bearer $ADMIN_TOKEN" -X "$1" "127.0.0.1:8080$2" ${3:+--json} ${3:+"$3"}; echo; }
+    api POST /volumes '{"title": "Herbal"}'
+    api POST /volumes/1/leaves '{"count": 2}'
+    api PUT /volumes/1/leaves/2/front/transcription '{"text": "Of roses"}'
+    api POST /volumes/1/sessions '{"name": "Monday"}'
+    api POST /volumes/1/sessions/1/leaves '{"after": 1}'
+    api POST /volumes/1/sessions/1/captures '{"side": {"leaf": 3, "face": "front"}, "image": "mon/001.tif"}'
+    api POST /volumes/1/captures/1/accept
+    api POST /volumes/1/merge '{"sessions": [1]}'
+    api GET /volumes/1
+    api GET /volumes/1/shooting-list
+
+The capture is on page 3, "Of roses" has gone from page 3 to page 5, and five sides are left to shoot.
+
+## The API
+Every request has a bearer token, apart from `GET /healthz`. An account is an `operator`, a `reviewer`, a `curator` or an `admin`, who may do any job. All of them can read every volume.
+
+| Route | Who | Body or reply |
+|-|-|-|
+| `GET`, `POST /accounts` | admin | `{name, role}` |
+| `POST`, `DELETE /accounts/:id/token` | admin | Replaces or revokes the account's token |
+| `GET /volumes` | anyone | The catalog |
+| `POST /volumes` | curator | `{title}` |
+| `GET /volumes/:volume` | anyone | The book: its `pages` in order, and its `contents` |
+
+The rest are under `/volumes/:volume`.
+
+| Route | Who | Body or reply |
+|-|-|-|
+| `GET /shooting-list` | anyone | The sides `to_shoot`, and those `waiting` for a review or a merge |
+| `GET /leaves` | anyone | Every leaf in order, including any that await a merge |
+| `GET /sessions` | anyone | Each is `open` or `merged` |
+| `GET /captures` | anyone | Filter by `?session=`, `leaf=`, `face=` or `verdict=` |
+| `GET /leaves/:leaf/:face/transcription` | anyone | `{text}` |
+| `POST /sessions` | operator | `{name}` |
+| `POST /sessions/:session/leaves` | operator | As `POST /leaves`, but they join the book at the merge |
+| `POST /sessions/:session/captures` | operator | `{side, image}`, where `image` is a path or a URL |
+| `POST /captures/:capture/accept` | reviewer | |
+| `POST /captures/:capture/reject` | reviewer | `{reason}` |
+| `PUT`, `DELETE /captures/:capture/pin` | reviewer | Prefers this capture to later ones, or stops doing so |
+| `POST /merge` | curator | `{sessions: [id, …]}` |
+| `POST /leaves` | curator | `{count?, before?, after?, numbering?}`. The default is one leaf at the end |
+| `PATCH /leaves/:leaf` | curator | `{numbering}` |
+| `POST /leaves/:leaf/fold` | curator | `{into}`. Moves a doubled leaf's work to that leaf, and removes the double |
+| `DELETE /leaves/:leaf` | curator | Removes a leaf that nothing depends on |
+| `PUT`, `DELETE /leaves/:leaf/:face/transcription` | curator | `{text}` |
+| `POST /contents`, and `PUT`, `DELETE /contents/:entry` | curator | `{title, first, last}`, whose ends are sides |
+
+- A **side** is `{"leaf": 3, "face": "front"}`, or `"back"`. A leaf's id never changes.
+- A **numbering** is `{"type": "continues"}`, `{"type": "unnumbered"}` for a plate, or `{"type": "restarts", "style": "roman", "first": 1}`. The styles are `arabic` (1, 2), `roman` (i, ii) and `folio` (1r, 1v). A book starts at Arabic 1.
+- A **page** has a `position`, `side`, `label`, `status`, `capture` and `transcription`. Of its side's accepted captures in merged sessions, it shows the pinned one, or else the one registered last. Its status is `never_shot`, `all_rejected`, `awaiting_review`, `awaiting_merge` or `ready`.
+- Accounts, volumes, sessions and captures are listed as `{items, next}`. Pass `next` as `?after=` for more.
+- To retry a write safely, send an `Idempotency-Key` header. An error is `{error, code?}`.
+- A volume holds up to 5,000 leaves, 50,000 captures, 5,000 contents entries and 32 MB of transcriptions, at up to 100 KB a side.
+
+## What's proved, and what isn't
+**Proved,** of the functions that turn a volume's stored rows into the book, whenever they return:
+- Each leaf gives its front and then its back, and no capture or lack of one affects a position or a label.
+- Leaves are numbered with nothing skipped or repeated between restarts.
+- A page shows the pinned or latest of its own side's accepted, merged captures, if it has any. So it never shows a rejected one.
+- A page has its own side's transcription, whichever capture it shows.
+- A contents entry has the current positions and labels of its two sides.
+- A side of the book is listed to shoot exactly if it has no captures but rejected ones.
+
+**Checked by the database on every write:** a side has at most one pin and one transcription, a pinned capture is accepted, a rejection is final, no entry runs backward, and no leaf is deleted with a capture, a transcription or an entry's end on it.
+
+**Only tested:** the SQL that loads and changes the rows (so inserting, merging and folding), how labels are spelled, including a back's number, the order of the contents, who may call each route, retries, races and quotas. The tests compare the server with a plain model over random work, and test/largest.py runs a volume that's at every limit.
