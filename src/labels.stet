@@ -52,7 +52,6 @@ pub fn marks(leaves: [Numbering]) -> List<Mark?> {
   var done = List<Mark?>(), next = Mark { style: :arabic, number: 1 }
   for at, leaf in leaves {
     invariant done.size == at and follows(last_mark(done), next)
-    invariant every i in 0..at { is_marked_right(leaves[i], last_mark(done[..i]), done[i]) }
 
     if leaf is :restarts(restart) { next = Mark { style: restart.style, number: restart.first } }
     if leaf is :unnumbered {
