@@ -1,7 +1,7 @@
 import json
 import keys
 import server/access_test { Customer }
-import server/request_search { Seed }
+import server/request_search
 import server/scenarios { anonymous }
 import ./museum { Desk, admin, hire, with_server }
 
@@ -76,7 +76,10 @@ test "no route shows anything to someone who isn't signed in" {
   access_test.run(with_server, set_up_team, [:shared("/volumes/*"), :untested("/accounts/*")])
 }
 
-test "no generated request gets a 500" (seed: Seed) {
+// A search takes about half a minute, so this allows fewer seeds than the library's 128.
+type SearchSeed = u8 where it < 12
+
+test "no generated request gets a 500" (seed: SearchSeed) {
   set_time_limit(5m)
   admins_only = ["POST /accounts", "POST /accounts/:id/token", "DELETE /accounts/:id/token"]
   request_search.run(with_server, seed, set_up_team, except: admins_only, requests: 300)
