@@ -122,5 +122,18 @@ pub Migrations is db.Schema {
         """,
       message: "A contents entry can't end before it starts.",
     ),
+    db.step("index_leaf_by_finder", "create index leaf_by_finder on leaf (found_in)"),
+    // A book can't be shown if an entry ends outside it. The handlers refuse that first.
+    db_rules.always(
+      "entry_ends_in_book",
+      "entry",
+      """
+        not exists (select 1 from leaf join session on session.id = leaf.found_in
+          where leaf.id = entry.first_leaf and session.state = 'open')
+        and not exists (select 1 from leaf join session on session.id = leaf.found_in
+          where leaf.id = entry.last_leaf and session.state = 'open')
+        """,
+    ),
+    db_rules.on_update("merge_is_final", "session", "old.state = 'open' or new.state = 'merged'"),
   ]
 }
