@@ -9,21 +9,76 @@ import ./sides { Face }
 with scenarios
 with Keys, keys.KeyChecks = museum.fake_keys()
 
-type Review = waiting | good | bad
-data Photo { id: Int, session: Int, review: Review = :waiting }
+// ## The model
+
+type Review = pending | accepted | rejected
+type Count = continues | unnumbered | restarts(Text, Int)
+data Photo { id: Int, session: Int, image: Text, review: Review = :pending }
 data Surface { photos: List<Photo> = [], pin: Int? = none, text: Text? = none }
-data Sheet { id: Int, found_in: Int?, is_plate: Bool, surfaces: [Surface; 2] }
-data Chapter { first: (Int, Face), last: (Int, Face) }
-data Model { sheets: List<Sheet> = [], open: List<Int>, chapters: List<Chapter> = [] }
+data Sheet { id: Int, found_in: Int?, count: Count, surfaces: [Surface; 2] }
+data Chapter { id: Int, title: Text, first: (Int, Face), last: (Int, Face) }
+
+data Model {
+  sheets: List<Sheet> = [],
+  open: List<Int>,
+  merged: List<Int> = [],
+  chapters: List<Chapter> = [],
+}
 
 fn Model.is_bound(self, sheet: Sheet) -> Bool { not @open.any(id => sheet.found_in == id) }
 
+fn Model.bound(self) -> List<Sheet> { @sheets.filter(sheet => @is_bound(sheet)) }
+
 fn Model.is_usable(self, photo: Photo) -> Bool {
-  photo.review is :good and not @open.has(photo.session)
+  photo.review is :accepted and not @open.has(photo.session)
+}
+
+fn Model.shown(self, surface: Surface) -> Photo? {
+  surface.photos.first_where(photo => surface.pin == photo.id)
+    else surface.photos.filter(photo => @is_usable(photo)).max_by(photo => photo.id)
+}
+
+fn Model.status(self, surface: Surface) -> Text {
+  live = surface.photos.filter(photo => photo.review is not :rejected)
+  if surface.photos.is_empty() { return "never_shot" }
+  if live.is_empty() { return "all_rejected" }
+  if live.all(photo => photo.review is :pending) { return "awaiting_review" }
+  if @shown(surface) is none { "awaiting_merge" } else { "ready" }
+}
+
+fn numeral(n: Int) -> Text {
+  units = ["", "i", "ii", "iii", "iv", "v", "vi", "vii", "viii", "ix"]
+  tens = ["", "x", "xx", "xxx", "xl", "l", "lx", "lxx", "lxxx", "xc"]
+  "{tens[n / 10]}{units[n % 10]}"
+}
+
+// Counts the pages off one at a time. A plate's label is "-".
+fn Model.labels(self) -> List<Text> {
+  var labels = List<Text>(), style = "arabic", number = 1
+  for sheet in @bound() {
+    if sheet.count is :restarts(new_style, first) {
+      style = new_style
+      number = first
+    }
+
+    for suffix in ["r", "v"] {
+      if sheet.count is :unnumbered {
+        labels.push("-")
+      } else if style == "folio" {
+        labels.push("{number}{suffix}")
+        if suffix == "v" { number += 1 }
+      } else {
+        labels.push(if style == "roman" { numeral(number) } else { "{number}" })
+        number += 1
+      }
+    }
+  }
+
+  labels
 }
 
 fn Model.position(self, side: (Int, Face)) -> Int? {
-  at = try @sheets.filter(sheet => @is_bound(sheet)).find_where(sheet => sheet.id == side.0)
+  at = try @bound().find_where(sheet => sheet.id == side.0)
   2 * at + Int(side.1) + 1
 }
 
@@ -32,13 +87,21 @@ fn Model.range(self, chapter: Chapter) -> (Int, Int)? {
   if first <= last { (first, last) } else { none }
 }
 
+fn Model.is_spare(self, sheet: Sheet) -> Bool {
+  sheet.count is not :restarts(_, _)
+    and sheet.surfaces.all(surface => surface.photos.is_empty() and surface.text is none)
+    and @chapters.all(chapter => chapter.first.0 != sheet.id and chapter.last.0 != sheet.id)
+}
+
 // Returns none if the fold should be refused.
 fn Model.folded(self, from: Int, into: Int) -> Model? {
   (double, kept) = (@sheets[from], @sheets[into])
   if not @is_bound(kept) and kept.found_in != double.found_in { return none }
 
   var next = copy self
-  next.sheets[into].is_plate = kept.is_plate or double.is_plate
+  counts = [kept.count, double.count].filter(count => count is not :continues)
+  if counts is [a, b] and a != b { return none }
+  next.sheets[into].count = counts.first() else :continues
   for face, moved in double.surfaces {
     edit surface = next.sheets[into].surfaces[face]
     if surface.text is some(a) and moved.text is some(b) and a != b { return none }
@@ -58,111 +121,254 @@ fn Model.folded(self, from: Int, into: Int) -> Model? {
   if next.chapters.all(chapter => next.range(chapter) is not none) { next } else { none }
 }
 
-fn Model.insert(edit self, desk: Desk, at: Int, found_in: Int?, is_plate: Bool) {
-  kind = json.object().put("type", if is_plate { "unnumbered" } else { "continues" })
-  body = json.object().put("before", @sheets.get(at)?.id).object("numbering", kind).finish()
-  reply = if found_in is some(session) { desk.find_leaf(session, body) } else { desk.insert(body) }
-  id = reply.int_at("leaves.0")
-  @sheets.insert(at, Sheet { id, found_in, is_plate, surfaces: [Surface {}, Surface {}] })
-}
+// ## Steps, each taken on both. Each returns whether it was carried out.
 
-fn expect_done_if(is_allowed: Bool, reply: Reply, status: Int = 204) {
+type Step =
+  | insert
+  | renumber
+  | remove
+  | fold
+  | merge
+  | shoot
+  | accept
+  | reject
+  | pin
+  | unpin
+  | transcribe
+  | erase
+  | add_chapter
+  | replace_chapter
+  | remove_chapter
+
+fn expect_done_if(is_allowed: Bool, reply: Reply, status: Int = 204) -> Bool {
   expect reply.status() == if is_allowed { status } else { 409 }
+  is_allowed
 }
 
-type Step = insert | shoot | accept | reject | pin | merge | transcribe | add_chapter | fold
+fn any_count(edit rng: random.Rng) -> Count {
+  match rng.below(5) {
+    0 => :unnumbered
+    1 => :restarts(["arabic", "roman", "folio"][rng.below(3)], 1 + rng.below(2))
+    else => :continues
+  }
+}
 
-fn Model.take_step(edit self, desk: Desk, step: Step, edit rng: random.Rng) {
-  (at, other, face) = (rng.below(@sheets.size), rng.below(@sheets.size), Face.all[rng.below(2)])
-  (sheet, session) = (copy @sheets[at], @open[rng.below(@open.size)])
+fn Count.json(self) -> Text {
+  match self {
+    :continues => `{"type":"continues"}`
+    :unnumbered => `{"type":"unnumbered"}`
+    :restarts(style, first) =>
+      json.object().put("type", "restarts").put("style", style).put("first", first).finish()
+  }
+}
+
+fn Model.take_step(edit self, desk: Desk, step: Step, edit rng: random.Rng) -> Bool {
+  if step is :insert or @sheets.is_empty() { return @insert(desk, edit rng) }
+
+  (at, face) = (rng.below(@sheets.size), Face.all[rng.below(2)])
+  sheet = copy @sheets[at]
   match step {
-    :insert => {
-      found_in: Int? = if rng.below(2) == 0 { session } else { none }
-      @insert(desk, rng.below(@sheets.size + 1), found_in, is_plate: rng.below(5) == 0)
+    :insert => never
+    :renumber => {
+      @sheets[at].count = any_count(edit rng)
+      expect_done_if(true, desk.number(sheet.id, @sheets[at].count.json()))
     }
+    :remove => {
+      is_done = expect_done_if(@is_spare(sheet), desk.remove(sheet.id))
+      if is_done { _ = @sheets.remove(at) }
+      is_done
+    }
+    :fold => {
+      other = rng.below(@sheets.size)
+      if at == other { return false }
+      outcome = @folded(at, other)
+      reply = desk.fold(sheet.id, into: @sheets[other].id)
+      if outcome is some(next) { self = copy next }
+      expect_done_if(outcome is not none, reply)
+    }
+    :merge => @merge(desk, edit rng)
     :shoot => {
+      session = @open[rng.below(@open.size)]
       reply = desk.shoot(session, sheet.id, face)
-      is_allowed = @is_bound(sheet) or sheet.found_in == session
-      expect_done_if(is_allowed, reply, 201)
-      if is_allowed {
-        @sheets[at].surfaces[Int(face)].photos.push(Photo { id: reply.int_at("id"), session })
+      is_done = expect_done_if(@is_bound(sheet) or sheet.found_in == session, reply, 201)
+      if is_done {
+        image = "{session}/{sheet.id}-{face.name}.tif"
+        @sheets[at].surfaces[Int(face)].photos.push(Photo {
+          id: reply.int_at("id"),
+          session,
+          image,
+        })
       }
+
+      is_done
     }
-    :accept | :reject | :pin => {
-      photos = sheet.surfaces[Int(face)].photos
-      if not photos.is_empty() { @review(desk, step, at, face, rng.below(photos.size)) }
-    }
-    :merge => {
-      expect desk.merge([session]).status() == 204
-      @open = @open.filter(id => id != session) + [desk.open()]
-    }
+    :accept | :reject | :pin | :unpin => @review(desk, step, edit rng)
     :transcribe => {
       text = "text{rng.below(3)}"
-      expect desk.transcribe(sheet.id, face, text).status() == 204
       @sheets[at].surfaces[Int(face)].text = text
+      expect_done_if(true, desk.transcribe(sheet.id, face, text))
     }
-    :add_chapter => {
-      chapter = Chapter {
-        first: (sheet.id, face),
-        last: (@sheets[other].id, Face.all[rng.below(2)]),
-      }
-
-      is_allowed = @range(chapter) is not none
-      expect_done_if(is_allowed, desk.add_entry("Herbs", chapter.first, chapter.last), 201)
-      if is_allowed { @chapters.push(chapter) }
+    :erase => {
+      had_text = @sheets[at].surfaces[Int(face)].text.take() is not none
+      expect desk.erase(sheet.id, face).status() == if had_text { 204 } else { 404 }
+      had_text
     }
-    :fold => if at != other {
-      outcome = @folded(at, other)
-      expect_done_if(outcome is not none, desk.fold(sheet.id, into: @sheets[other].id))
-      if outcome is some(next) { self = next }
-    }
+    :add_chapter | :replace_chapter | :remove_chapter => @edit_contents(desk, step, edit rng)
   }
 }
 
-fn Model.review(edit self, desk: Desk, step: Step, at: Int, face: Face, which: Int) {
-  photo = copy @sheets[at].surfaces[Int(face)].photos[which]
-  is_usable = @is_usable(photo)
-  edit surface = @sheets[at].surfaces[Int(face)]
-  if step is :accept {
-    expect_done_if(photo.review is not :bad, desk.accept(photo.id))
-    if photo.review is :waiting { surface.photos[which].review = :good }
-  } else if step is :reject {
-    expect desk.reject(photo.id).status() == 204
-    surface.photos[which].review = :bad
-    if surface.pin == photo.id { surface.pin = none }
+fn Model.insert(edit self, desk: Desk, edit rng: random.Rng) -> Bool {
+  (at, size, count) = (rng.below(@sheets.size + 1), 1 + rng.below(4) / 3, any_count(edit rng))
+  anchor = if at > 0 and rng.below(2) == 0 {
+    json.object().put("after", @sheets[at - 1].id)
   } else {
-    expect_done_if(is_usable, desk.pin(photo.id))
-    if is_usable { surface.pin = photo.id }
+    json.object().put("before", @sheets.get(at)?.id)
   }
+
+  body =
+    anchor.put("count", size).put("numbering", json.decode<json.RawJson>(count.json())).finish()
+  found_in: Int? = if rng.below(2) == 0 { @open[rng.below(@open.size)] } else { none }
+  reply = if found_in is some(session) { desk.find_leaf(session, body) } else { desk.insert(body) }
+  expect reply.int_at("leaves.size") == size
+  for i in 0..size {
+    @sheets.insert(at + i, Sheet {
+      id: reply.int_at("leaves.{i}"),
+      found_in,
+      count: if i == 0 or count is :unnumbered { count } else { :continues },
+      surfaces: [Surface {}, Surface {}],
+    })
+  }
+
+  true
+}
+
+// Merges one or more of the open sessions. Sometimes it names a merged one too, and merges none.
+fn Model.merge(edit self, desk: Desk, edit rng: random.Rng) -> Bool {
+  rng.shuffle(edit @open)
+  chosen = copy @open[..1 + rng.below(@open.size)]
+  if rng.below(4) == 0 and rng.choice(@merged) is some(stale) {
+    return expect_done_if(false, desk.merge(chosen + [stale]))
+  }
+
+  @merged.extend(chosen)
+  for i in 0..chosen.size { @open[i] = desk.open() }
+  expect_done_if(true, desk.merge(chosen))
+}
+
+fn Model.review(edit self, desk: Desk, step: Step, edit rng: random.Rng) -> Bool {
+  var choices = List<(Int, Int, Int)>()
+  for at, sheet in @sheets {
+    for face, surface in sheet.surfaces {
+      for which, photo in surface.photos {
+        // A pin is rare, so it gets more chances to be taken off.
+        weight = if surface.pin == photo.id and step is :unpin | :reject { 5 } else { 1 }
+        choices.grow_by(weight, (at, face, which))
+      }
+    }
+  }
+
+  (at, face, which) = rng.choice(choices) else return false
+  photo = copy @sheets[at].surfaces[face].photos[which]
+  is_usable = @is_usable(photo)
+  edit surface = @sheets[at].surfaces[face]
+  if step is :accept {
+    if photo.review is :pending { surface.photos[which].review = :accepted }
+    return expect_done_if(photo.review is not :rejected, desk.accept(photo.id))
+  }
+
+  if step is :pin {
+    if is_usable { surface.pin = photo.id }
+    return expect_done_if(is_usable, desk.pin(photo.id))
+  }
+
+  if step is :reject { surface.photos[which].review = :rejected }
+  if surface.pin == photo.id { surface.pin = none }
+  expect_done_if(true, if step is :reject { desk.reject(photo.id) } else { desk.unpin(photo.id) })
+}
+
+// Most of these run forward.
+fn Model.any_ends(self, edit rng: random.Rng) -> List<(Int, Face)> {
+  var ends = List.filled_by(2, _ => rng.below(2 * @sheets.size))
+  if rng.below(2) == 0 { ends.sort() }
+  ends.map(at => (@sheets[at / 2].id, Face.all[at % 2]))
+}
+
+fn Model.edit_contents(edit self, desk: Desk, step: Step, edit rng: random.Rng) -> Bool {
+  (title, ends) = ("title{rng.below(100)}", @any_ends(edit rng))
+  (first, last) = (ends[0], ends[1])
+  new = Chapter { id: 0, title, first, last }
+  is_valid = @range(new) is not none
+  if step is :add_chapter {
+    reply = desk.add_entry(title, first, last)
+    if is_valid { @chapters.push(Chapter { ..new, id: reply.int_at("id") }) }
+    return expect_done_if(is_valid, reply, 201)
+  }
+
+  if @chapters.is_empty() { return false }
+  at = rng.below(@chapters.size)
+  id = @chapters[at].id
+  if step is :remove_chapter {
+    _ = @chapters.remove(at)
+    return expect_done_if(true, desk.remove_entry(id))
+  }
+
+  if is_valid { @chapters[at] = Chapter { ..new, id } }
+  expect_done_if(is_valid, desk.replace_entry(id, title, first, last))
+}
+
+// ## What the server should show
+
+const page_fields: List<Text> = ["position", "side.leaf", "side.face", "label"]
+
+// The side at a position, in the order of `page_fields`.
+fn Model.page_row(self, position: Int, labels: [Text]) -> Text {
+  (at, face) = ((position - 1) / 2, Face.all[(position - 1) % 2])
+  "{position} {@bound()[at].id} {face.name} {labels[position - 1]}"
 }
 
 fn Model.compare(self, desk: Desk) {
-  book = json.parse(desk.get("").body)
-  var position = 0, number = 0, to_shoot = List<Text>()
-  for sheet in @sheets.filter(each => @is_bound(each)) {
-    for face, surface in sheet.surfaces {
-      page = book.at("pages").item(position)
-      position += 1
-      if not sheet.is_plate { number += 1 }
-      if surface.photos.all(photo => photo.review is :bad) { to_shoot.push("{position}") }
-      latest = surface.photos.filter(photo => @is_usable(photo)).map(photo => photo.id).max()
-
-      expect page.at("side").at("leaf").int() == sheet.id
-      expect page.at("side").at("face").text() == ["front", "back"][face]
-      expect page.at("label").opt_text() == if sheet.is_plate { none } else { some("{number}") }
-      expect page.at("capture").at("id").opt_int() == (surface.pin else latest)
-      expect page.at("transcription").opt_text() == surface.text
+  labels = @labels()
+  var pages = List<Text>(), to_shoot = List<Text>(), waiting = List<Text>()
+  for sheet in @bound() {
+    for surface in sheet.surfaces {
+      status = @status(surface)
+      row = "{@page_row(pages.size + 1, labels)} {status}"
+      capture = if @shown(surface) is some(photo) { "{photo.id} {photo.image}" } else { "- -" }
+      pages.push("{row} {capture} {surface.text else "-"}")
+      if status is "never_shot" | "all_rejected" { to_shoot.push(row) }
+      if status is "awaiting_review" | "awaiting_merge" { waiting.push(row) }
     }
   }
 
-  expect book.at("pages").items().count() == position
-  expect desk.column("/shooting-list", "to_shoot", "position") == to_shoot.join(" ")
-  ranges = book.at("contents")
-    .items()
-    .map(entry => (entry.at("first").at("position").int(), entry.at("last").at("position").int()))
-  expect ranges.size == @chapters.size
-  expect ranges
-    == @chapters.filter_map(chapter => @range(chapter)).sorted_by(ends => (ends.0, -ends.1))
+  (book, list) = (desk.get(""), desk.get("/shooting-list"))
+  gap_fields = page_fields + ["status"]
+  expect museum.rows(book, "pages", gap_fields + ["capture.id", "capture.image", "transcription"])
+    == pages
+  expect museum.rows(list, "to_shoot", gap_fields) == to_shoot
+  expect museum.rows(list, "waiting", gap_fields) == waiting
+
+  ranges = @chapters
+    .map(chapter => (@range(chapter) else panic("the model keeps these"), chapter))
+    .sorted_by(((range, chapter)) => (range.0, -range.1, chapter.id))
+  ends = ["first", "last"].flat_map(end => page_fields.map(field => "{end}.{field}"))
+  expect museum.rows(book, "contents", ["id", "title"] + ends) == ranges.map(((range, chapter)) => {
+    "{chapter.id} {chapter.title} {@page_row(range.0, labels)} {@page_row(range.1, labels)}"
+  })
+
+  expect museum.rows(desk.get("/leaves"), "items", ["id", "awaits_session"])
+    == @sheets.map(sheet => {
+      if sheet.found_in is some(id) and @open.has(id) { "{sheet.id} {id}" } else { "{sheet.id} -" }
+    })
+}
+
+// Extra shots give sides several captures to choose among.
+const steps: List<Step> = Step.all
+  + [:insert, :insert, :remove, :shoot, :shoot, :shoot, :accept, :accept, :pin, :add_chapter]
+
+// A book stays at about eight leaves, so that steps often meet on the same one.
+fn Model.any_step(self, edit rng: random.Rng) -> Step {
+  step = steps[rng.below(steps.size)]
+  if step is :insert and @sheets.size >= 8 { :fold } else { step }
 }
 
 test "the book agrees with a plain model after every step" {
@@ -170,14 +376,14 @@ test "the book agrees with a plain model after every step" {
   seed = each(0..8)
   with_server(() => {
     desk = Desk(leaves: 0)
-    var rng = random.new(u64(seed)), model = Model { open: [desk.open(), desk.open()] }
-    model.insert(desk, 0, none, is_plate: false)
-
-    // Extra shots and acceptances give most sides several captures to choose among.
-    steps: List<Step> = Step.all + [:shoot, :shoot, :accept, :accept]
-    for _ in 0..200 {
-      model.take_step(desk, steps[rng.below(steps.size)], edit rng)
+    var rng = random.new(u64(seed)), model = Model { open: [desk.open(), desk.open(), desk.open()] }
+    var carried_out = Set<Step>()
+    for _ in 0..400 {
+      step = model.any_step(edit rng)
+      if model.take_step(desk, step, edit rng) { carried_out.add(step) }
       model.compare(desk)
     }
+
+    expect Step.all.filter(step => not carried_out.has(step)) == []
   })
 }

@@ -54,17 +54,23 @@ pub fn Desk.new(leaves: Int) -> Desk {
 
 pub fn Desk.get(self, path: Str) -> Reply { @curator.get("{@path}{path}") }
 
-// One field of each item of a reply's list, with spaces between them and "-" for a null.
-pub fn Desk.column(self, path: Str, list: Str, field: Str) -> Text {
-  reply = json.parse(@get(path).body)
-  var cells = List<Text>()
-  for item in reply.at(list).items() {
-    (outer, inner) = field.cut('.')
-    cell = if inner is some(name) { item.at(outer).at(name) } else { item.at(outer) }
-    cells.push(if cell.as_int() is some(number) { "{number}" } else { cell.opt_text() else "-" })
-  }
+// A field, which may be nested as in "side.leaf". A null is "-".
+fn cell(item: json.Node, field: Str) -> Text {
+  (outer, inner) = field.cut('.')
+  if inner is some(rest) { return cell(item.at(outer), rest) }
+  value = item.at(outer)
+  if value.as_int() is some(number) { "{number}" } else { value.opt_text() else "-" }
+}
 
-  cells.join(" ")
+// Some fields of each item of a reply's list, with spaces between them.
+pub fn rows(reply: Reply, list: Str, fields: [Text]) -> List<Text> {
+  body = json.parse(reply.body)
+  body.at(list).items().map(item => fields.map(field => cell(item, field)).join(" "))
+}
+
+// One field of each item of a reply's list, with spaces between them.
+pub fn Desk.column(self, path: Str, list: Str, field: Str) -> Text {
+  rows(@get(path), list, [field]).join(" ")
 }
 
 pub fn Desk.pages(self, field: Str) -> Text { @column("", "pages", field) }
@@ -121,6 +127,10 @@ pub fn Desk.transcribe(self, leaf: Int, face: Face, text: Str) -> Reply {
   @curator.put("{@path}/leaves/{leaf}/{face.name}/transcription", body)
 }
 
+pub fn Desk.erase(self, leaf: Int, face: Face) -> Reply {
+  @curator.delete("{@path}/leaves/{leaf}/{face.name}/transcription")
+}
+
 pub fn entry(title: Str, first: (Int, Face), last: (Int, Face)) -> Text {
   json.object()
     .put("title", title)
@@ -132,6 +142,18 @@ pub fn entry(title: Str, first: (Int, Face), last: (Int, Face)) -> Text {
 pub fn Desk.add_entry(self, title: Str, first: (Int, Face), last: (Int, Face)) -> Reply {
   @curator.post("{@path}/contents", entry(title, first, last))
 }
+
+pub fn Desk.replace_entry(
+  self,
+  id: Int,
+  title: Str,
+  first: (Int, Face),
+  last: (Int, Face),
+) -> Reply {
+  @curator.put("{@path}/contents/{id}", entry(title, first, last))
+}
+
+pub fn Desk.remove_entry(self, id: Int) -> Reply { @curator.delete("{@path}/contents/{id}") }
 
 pub fn Desk.remove(self, leaf: Int) -> Reply { @curator.delete("{@path}/leaves/{leaf}") }
 
