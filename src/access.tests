@@ -28,6 +28,13 @@ const writes: List<(Role, Text, Text)> = [
   (:curator, "DELETE", "/contents/9"),
 ]
 
+const account_calls: List<(Text, Text, Text, Int)> = [
+  ("GET", "/accounts", "", 200),
+  ("POST", "/accounts", `{"name":"bo","role":"admin"}`, 201),
+  ("POST", "/accounts/2/token", "", 201),
+  ("DELETE", "/accounts/2/token", "", 204),
+]
+
 test "each write is open to its own role and an admin, and to nobody else" {
   with_server(() => {
     desk = Desk(leaves: 0)
@@ -37,6 +44,61 @@ test "each write is open to its own role and an admin, and to nobody else" {
         is_refused = client.call(method, "{desk.path}{path}", "").status() == 403
         expect is_refused == (role != job and role != :admin)
         expect anonymous().call(method, "{desk.path}{path}", "").status() == 401
+      }
+    }
+  })
+}
+
+test "no write reaches a row through another volume's path" {
+  with_server(() => {
+    owner = Desk(leaves: 2)
+    owner.publish(1, :front)
+    _ = owner.pin(1)
+    _ = owner.transcribe(1, :front, "Rosa")
+    _ = owner.add_entry("Herbs", (1, :front), (1, :back))
+    theirs = owner.open()
+    untouched = museum.first_volume_rows()
+    expect untouched.size == 7
+
+    // This volume's only leaf is 3.
+    desk = Desk(leaves: 1)
+    (ours, entry) = (desk.open(), desk.add_entry("Trees", (3, :front), (3, :back)).int_at("id"))
+    replies = [
+      desk.insert(`{"before":1}`),
+      desk.insert(`{"after":1}`),
+      desk.number(1, `{"type":"unnumbered"}`),
+      desk.remove(2),
+      desk.fold(2, into: 3),
+      desk.fold(3, into: 2),
+      desk.find_leaf(theirs, `{}`),
+      desk.shoot(theirs, 3, :front),
+      desk.shoot(ours, 1, :front),
+      desk.merge([ours, theirs]),
+      desk.accept(1),
+      desk.reject(1),
+      desk.pin(1),
+      desk.unpin(1),
+      desk.transcribe(1, :front, "Viola"),
+      desk.erase(1, :front),
+      desk.add_entry("Trees", (1, :front), (3, :back)),
+      desk.replace_entry(entry, "Trees", (3, :front), (2, :back)),
+      desk.replace_entry(1, "Trees", (3, :front), (3, :back)),
+      desk.remove_entry(1),
+    ]
+
+    expect replies.map(reply => reply.status()) == List.filled(replies.size, 404)
+    expect museum.first_volume_rows() == untouched
+  })
+}
+
+test "only an admin can use the account routes" {
+  with_server(() => {
+    _ = hire("ann", :operator)
+    for role in Role.all {
+      for (method, path, body, status) in account_calls {
+        expect hire(role.name, role).call(method, path, body).status()
+          == if role is :admin { status } else { 403 }
+        expect anonymous().call(method, path, body).status() == 401
       }
     }
   })

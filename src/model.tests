@@ -371,18 +371,31 @@ fn Model.any_step(self, edit rng: random.Rng) -> Step {
   if step is :insert and @sheets.size >= 8 { :fold } else { step }
 }
 
-test "the book agrees with a plain model after every step" {
+// Fills an empty volume by random steps, and returns the kinds that were carried out.
+fn work_on(desk: Desk, step_count: Int, edit rng: random.Rng, after_each: fn(Model)) -> Set<Step> {
+  var model = Model { open: [desk.open(), desk.open(), desk.open()] }, carried_out = Set<Step>()
+  for _ in 0..step_count {
+    step = model.any_step(edit rng)
+    if model.take_step(desk, step, edit rng) { carried_out.add(step) }
+    after_each(model)
+  }
+
+  carried_out
+}
+
+test "the book agrees with a plain model after every step, and another volume stays as it was" {
   set_time_limit(5m)
   seed = each(0..8)
   with_server(() => {
+    var rng = random.new(u64(seed))
+    _ = work_on(Desk(leaves: 0), 150, edit rng, _ => {})
+    untouched = museum.first_volume_rows()
+
     desk = Desk(leaves: 0)
-    var rng = random.new(u64(seed)), model = Model { open: [desk.open(), desk.open(), desk.open()] }
-    var carried_out = Set<Step>()
-    for _ in 0..400 {
-      step = model.any_step(edit rng)
-      if model.take_step(desk, step, edit rng) { carried_out.add(step) }
+    carried_out = work_on(desk, 400, edit rng, model => {
       model.compare(desk)
-    }
+      expect museum.first_volume_rows() == untouched
+    })
 
     expect Step.all.filter(step => not carried_out.has(step)) == []
   })

@@ -19,6 +19,18 @@ pub fn fake_keys() -> FakeKeys {
 
 pub fn with_server(scene: fn()) { test_db.run(main.main, database.Migrations.steps, scene) }
 
+// Everything that's stored of volume 1.
+pub fn first_volume_rows() -> List<List<Text?>> {
+  test_db.rows("""
+    select 'leaf' || leaf::text from leaf where volume_id = 1
+    union all select 'session' || session::text from session where volume_id = 1
+    union all select 'capture' || capture::text from capture where volume_id = 1
+    union all select 'text' || transcription::text from transcription where volume_id = 1
+    union all select 'entry' || entry::text from entry where volume_id = 1
+    order by 1
+    """)
+}
+
 fn with_token(name: Str, token: Str) -> TestClient {
   as_user(name).with_header("authorization", "Bearer {token}")
 }
