@@ -34,7 +34,7 @@ pub fn lay_out(leaves: [Leaf], taken: [Shot], texts: Map<Side, Text>) -> List<Pa
 
   // Labels come from the leaves' numbering alone.
   claim every i, mark in labels.marks(leaves.map(leaf => leaf.numbering)) {
-    result[2 * i].label == mark?.front() and result[2 * i + 1].label == mark?.back()
+    result[i].label == mark?.label()
   }
 
   claim every page in result { is_pictured_right(page, taken) }
@@ -52,12 +52,11 @@ pub fn lay_out(leaves: [Leaf], taken: [Shot], texts: Map<Side, Text>) -> List<Pa
   marks = labels.marks(leaves.map(leaf => leaf.numbering))
   List.filled_by(2 * leaves.size, at => {
     side = Side { leaf: leaves[at / 2].id, face: if at % 2 == 0 { :front } else { :back } }
-    mark = marks[at / 2]
     own: [Shot] = by_side.get(side) else []
     Page {
       position: at + 1,
       side,
-      label: if side.face is :front { mark?.front() } else { mark?.back() },
+      label: marks[at]?.label(),
       status: shots.status(own),
       capture: shots.preferred(own).map(shot => Picture { id: shot.id, image: shot.image }),
       transcription: texts.get(side),
