@@ -40,6 +40,10 @@ pub fn lay_out(leaves: [Leaf], taken: [Shot], texts: Map<Side, Text>) -> List<Pa
   claim every page in result { is_pictured_right(page, taken) }
   claim every page in result { page.transcription == texts.get(page.side) }
 
+  claim every page in result {
+    shots.fits(page.status, taken.filter(shot => shot.side == page.side))
+  }
+
   // A side needs shooting exactly if it has no capture but rejected ones.
   claim every page in result {
     page.status.needs_shooting
@@ -95,7 +99,26 @@ fn Page.gap(self) -> Gap {
   Gap { position: @position, side: @side, label: @label, status: @status }
 }
 
+// The gaps are just these pages, in the same order.
+spec fn are_gaps_of(gaps: [Gap], pages: [Page]) -> Bool {
+  gaps.size == pages.size and every i, page in pages {
+    gaps[i].position == page.position
+      and gaps[i].side == page.side
+      and gaps[i].label == page.label
+      and gaps[i].status == page.status
+  }
+}
+
 pub fn shooting_list(pages: [Page]) -> ShootingList {
+  claim are_gaps_of(
+    result.to_shoot,
+    pages.filter(page => page.status is :never_shot | :all_rejected),
+  )
+  claim are_gaps_of(
+    result.waiting,
+    pages.filter(page => page.status is :awaiting_review | :awaiting_merge),
+  )
+
   claim every page in pages {
     if page.status.needs_shooting {
       any gap in result.to_shoot { gap.side == page.side }

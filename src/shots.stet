@@ -47,8 +47,21 @@ pub table Status  | needs_shooting: Bool {
 
 pub Status is Json
 
+// Only one status fits any shots.
+pub spec fn fits(given: Status, shots: [Shot]) -> Bool {
+  accepted = shots.filter(shot => shot.verdict is :accepted)
+  match given {
+    :never_shot => shots.size == 0
+    :all_rejected => shots.size > 0 and every shot in shots { shot.verdict is :rejected }
+    :awaiting_review => accepted.size == 0 and any shot in shots { shot.verdict is :pending }
+    :awaiting_merge => accepted.size > 0 and every shot in accepted { not shot.is_merged }
+    :ready => any shot in accepted { shot.is_merged }
+  }
+}
+
 // How far the best of one side's shots has come.
 pub fn status(shots: [Shot]) -> Status {
+  claim fits(result, shots)
   claim result.needs_shooting == every shot in shots { shot.verdict is :rejected }
   claim (result is :ready) == (preferred(shots) is not none)
 
