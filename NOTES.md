@@ -4,6 +4,7 @@
 - **What does merging sessions mean?** Here a session is a batch of work on one volume. Its captures, and any leaves that it found, stay out of the book until a curator merges it.
 - **Can a capture be preferred before it's reviewed?** The spec only rules out rejected ones. Here it has to be accepted.
 - **Does the service hold the pictures?** Here it doesn't. A capture names its image, by a path or a URL that's never opened.
+- **Does a found leaf "still need shooting" before its session is merged?** Here it's on the shooting list, so that rule 6 has no exception and an abandoned session can't hide a leaf. It has no position yet, so its sides have a list of their own, `found`.
 
 ## Rules that must always hold
 1. Every leaf has exactly one front and one back, so a missing shot never shifts later pages.
@@ -15,7 +16,7 @@
 
 ## Other rules
 - A merge takes all of its sessions or none, and can't be undone. A merged session takes no more captures or leaves, but its captures can still be reviewed.
-- Until its session is merged, a found leaf isn't in the book or on the shooting list. Only that session can shoot it, and no chapter can start or end on it.
+- Until its session is merged, a found leaf isn't in the book. Only that session can shoot it, and no chapter can start or end on it.
 - A rejection is final, and removes the capture's pin. To undo one, or to mend a capture on the wrong side, register the image again.
 - One image may be registered more than once, as for a photograph of two facing pages.
 - A restart stays with its leaf, so a leaf inserted just before it continues the earlier numbering. Of several leaves inserted together, only the first restarts.

@@ -10,7 +10,7 @@ import ./contents
 import ./leaves
 import ./pages { Page }
 import ./ranges
-import ./sides { Side }
+import ./shooting { ShootingList }
 import ./transcriptions
 
 pub fn add_routes(edit router: http.Router<Text>) {
@@ -30,15 +30,12 @@ data Book is Json {
 
 fn show_book(viewer: Viewer, edit tx: Tx) -> Book {
   texts = transcriptions.by_side(edit tx, viewer.volume)
-  laid_out = lay_out(edit tx, viewer.volume, texts)
+  bound = pages.in_book(leaves.in_order(edit tx, viewer.volume))
+  laid_out = pages.lay_out(bound, captures.all_shots(edit tx, viewer.volume), texts)
   located = ranges.table_of_contents(contents.all_entries(edit tx, viewer.volume), laid_out)
   Book { id: viewer.volume, title: viewer.title, pages: laid_out, contents: located }
 }
 
-fn show_shooting_list(viewer: Viewer, edit tx: Tx) -> pages.ShootingList {
-  pages.shooting_list(lay_out(edit tx, viewer.volume, texts: Map()))
-}
-
-fn lay_out(edit tx: Tx, volume: Id<Volumes>, texts: Map<Side, Text>) -> List<Page> {
-  pages.lay_out(leaves.in_book(edit tx, volume), captures.all_shots(edit tx, volume), texts)
+fn show_shooting_list(viewer: Viewer, edit tx: Tx) -> ShootingList {
+  shooting.list(leaves.in_order(edit tx, viewer.volume), captures.all_shots(edit tx, viewer.volume))
 }

@@ -90,3 +90,20 @@ test "the shooting list has the sides to shoot, and those that wait for a review
       == `[{"position":6,"side":{"leaf":2,"face":"back"},"label":"6","status":"awaiting_review"}]`
   })
 }
+
+test "a found leaf's sides are on the shooting list before its session is merged" {
+  with_server(() => {
+    desk = Desk(leaves: 0)
+    session = desk.open()
+    _ = desk.find_leaf(session, `{}`)
+    _ = desk.accept(desk.shoot(session, 1, :front).int_at("id"))
+    expect desk.get("/shooting-list").body
+      == `{"to_shoot":[],"waiting":[],"found":[`
+        + `{"side":{"leaf":1,"face":"front"},"status":"awaiting_merge","awaits_session":1},`
+        + `{"side":{"leaf":1,"face":"back"},"status":"never_shot","awaits_session":1}]}`
+
+    _ = desk.merge([session])
+    expect desk.column("/shooting-list", "to_shoot", "side.face") == "back"
+    expect desk.get("/shooting-list").json_at("found") == "[]"
+  })
+}

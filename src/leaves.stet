@@ -45,26 +45,16 @@ pub fn not_merged() -> error.Error {
   error.conflict("The session that found that leaf hasn't been merged.", code: "leaf_not_merged")
 }
 
-fn in_order(edit tx: Tx, volume: Id<Volumes>) -> List<Stored> {
-  tx.all<Stored>("select * from {stored(volume)} leaf order by place")
+pub fn in_order(edit tx: Tx, volume: Id<Volumes>) -> List<pages.Leaf> {
+  tx.all<Stored>("select * from {stored(volume)} leaf order by place").map(leaf => {
+    pages.Leaf { id: leaf.id, numbering: leaf.numbering.value, awaits_session: leaf.awaits_session }
+  })
 }
 
-pub fn in_book(edit tx: Tx, volume: Id<Volumes>) -> List<pages.Leaf> {
-  in_order(edit tx, volume)
-    .filter(leaf => leaf.awaits_session is none)
-    .map(leaf => pages.Leaf { id: leaf.id, numbering: leaf.numbering.value })
-}
-
-data Listed { id: Id<Leaves>, numbering: Numbering, awaits_session: Id<Sessions>? }
-Listed is Json { writes_null = true }
-data Listing is Json { items: List<Listed> }
+data Listing is Json { items: List<pages.Leaf> }
 
 fn list_leaves(viewer: Viewer, edit tx: Tx) -> Listing {
-  items = in_order(edit tx, viewer.volume).map(leaf => {
-    Listed { id: leaf.id, numbering: leaf.numbering.value, awaits_session: leaf.awaits_session }
-  })
-
-  Listing { items }
+  Listing { items: in_order(edit tx, viewer.volume) }
 }
 
 pub type LeafCount = Int where 1 <= it <= max_leaves

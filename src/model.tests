@@ -347,6 +347,15 @@ fn Model.compare(self, desk: Desk) {
   expect museum.rows(list, "to_shoot", gap_fields) == to_shoot
   expect museum.rows(list, "waiting", gap_fields) == waiting
 
+  var found = List<Text>()
+  for sheet in @sheets.filter(each => not @is_bound(each)) {
+    for face, surface in sheet.surfaces {
+      found.push("{sheet.id} {Face.all[face].name} {@status(surface)} {sheet.found_in else 0}")
+    }
+  }
+
+  expect museum.rows(list, "found", ["side.leaf", "side.face", "status", "awaits_session"]) == found
+
   ranges = @chapters
     .map(chapter => (@range(chapter) else panic("the model keeps these"), chapter))
     .sorted_by(((range, chapter)) => (range.0, -range.1, chapter.id))

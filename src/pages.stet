@@ -1,12 +1,16 @@
 // Lays a volume's leaves out as pages.
 import json { Json }
 import server/row_ids { Id }
-import ./access { Leaves }
+import ./access { Leaves, Sessions }
 import ./labels { Numbering }
 import ./shots { Shot, Status }
 import ./sides { Side }
 
-pub data Leaf { id: Id<Leaves>, numbering: Numbering }
+// A leaf that awaits a session isn't in the book until that's merged.
+pub data Leaf { id: Id<Leaves>, numbering: Numbering, awaits_session: Id<Sessions>? }
+pub Leaf is Json { writes_null = true }
+
+pub fn in_book(leaves: [Leaf]) -> List<Leaf> { leaves.filter(leaf => leaf.awaits_session is none) }
 
 pub data Picture { id: Int, image: Text }
 
@@ -85,56 +89,5 @@ spec fn is_pictured_right(page: Page, taken: [Shot]) -> Bool {
   shown = page.capture else return every shot in taken { not may_show(page, shot) }
   any shot in taken {
     shot.id == shown.id and shot.image == shown.image and is_best(page, shot, taken)
-  }
-}
-
-pub data Gap { position: Int, side: Side, label: Text?, status: Status }
-pub Gap is Json { writes_null = true }
-
-// `waiting` keeps a forgotten review or an abandoned session from hiding a gap in the book.
-pub data ShootingList { to_shoot: List<Gap>, waiting: List<Gap> }
-pub ShootingList is Json
-
-fn Page.gap(self) -> Gap {
-  Gap { position: @position, side: @side, label: @label, status: @status }
-}
-
-// The gaps are just these pages, in the same order.
-spec fn are_gaps_of(gaps: [Gap], pages: [Page]) -> Bool {
-  gaps.size == pages.size and every i, page in pages {
-    gaps[i].position == page.position
-      and gaps[i].side == page.side
-      and gaps[i].label == page.label
-      and gaps[i].status == page.status
-  }
-}
-
-pub fn shooting_list(pages: [Page]) -> ShootingList {
-  claim are_gaps_of(
-    result.to_shoot,
-    pages.filter(page => page.status is :never_shot | :all_rejected),
-  )
-  claim are_gaps_of(
-    result.waiting,
-    pages.filter(page => page.status is :awaiting_review | :awaiting_merge),
-  )
-
-  claim every page in pages {
-    if page.status.needs_shooting {
-      any gap in result.to_shoot { gap.side == page.side }
-    } else {
-      page.status is :ready or any gap in result.waiting { gap.side == page.side }
-    }
-  }
-
-  claim every gap in result.to_shoot {
-    any page in pages { page.side == gap.side and page.status.needs_shooting }
-  }
-
-  ShootingList {
-    to_shoot: pages.filter(page => page.status.needs_shooting).map(page => page.gap()),
-    waiting: pages
-      .filter(page => page.status is :awaiting_review | :awaiting_merge)
-      .map(page => page.gap()),
   }
 }

@@ -71,7 +71,8 @@ def exercise():
         call(204, "PUT", f"{VOLUME}/leaves/1/back/transcription", {"text": "\x01" * 100_000})
     call(409, "PUT", f"{VOLUME}/leaves/2/back/transcription", {"text": "x"})
 
-    assert len(call(200, "GET", f"{VOLUME}/shooting-list")["waiting"]) == 9998
+    gaps = call(200, "GET", f"{VOLUME}/shooting-list")
+    assert len(gaps["waiting"]) == 9998 and len(gaps["found"]) == 2
     call(204, "POST", f"{VOLUME}/merge", {"sessions": [1]})
     call(204, "POST", f"{VOLUME}/captures/50000/accept")
     call(204, "PUT", f"{VOLUME}/captures/50000/pin")
