@@ -1,4 +1,5 @@
 // The ordered volume. It's worked out from one snapshot for each request, so it's never stale.
+import error
 import json { Json }
 import server/db { Tx }
 import server/http
@@ -8,9 +9,11 @@ import ./access { Viewer, Volumes }
 import ./captures
 import ./contents
 import ./leaves
-import ./pages { Page }
-import ./ranges
+import ./pages { Leaf, Page }
+import ./ranges { Entry, Located }
 import ./shooting { ShootingList }
+import ./shots { Shot }
+import ./sides { Side }
 import ./transcriptions
 
 pub fn add_routes(edit router: http.Router<Text>) {
@@ -21,19 +24,50 @@ pub fn add_routes(edit router: http.Router<Text>) {
   })
 }
 
-data Book is Json {
-  id: Id<Volumes>,
-  title: Text,
-  pages: List<Page>,
-  contents: List<ranges.Located>,
-}
+// Far above the quotas. A Map can't hold many more.
+const max_rows = 1 << 30
+
+data Book is Json { id: Id<Volumes>, title: Text, pages: List<Page>, contents: List<Located> }
 
 fn show_book(viewer: Viewer, edit tx: Tx) -> Book {
-  texts = transcriptions.by_side(edit tx, viewer.volume)
-  bound = pages.in_book(leaves.in_order(edit tx, viewer.volume))
-  laid_out = pages.lay_out(bound, captures.all_shots(edit tx, viewer.volume), texts)
-  located = ranges.table_of_contents(contents.all_entries(edit tx, viewer.volume), laid_out)
-  Book { id: viewer.volume, title: viewer.title, pages: laid_out, contents: located }
+  volume = viewer.volume
+  (all_leaves, taken) = (leaves.in_order(edit tx, volume), captures.all_shots(edit tx, volume))
+  (texts, entries) =
+    (transcriptions.by_side(edit tx, volume), contents.all_entries(edit tx, volume))
+  (laid_out, located) = bind(all_leaves, taken, texts, entries) catch e {
+    fail error.other("Entry {e.entry} breaks the database's rule entry_ends_in_book.")
+  }
+
+  Book { id: volume, title: viewer.title, pages: laid_out, contents: located }
+}
+
+spec fn is_bound(side: Side, all_leaves: [Leaf]) -> Bool {
+  any leaf in all_leaves { leaf.id == side.leaf and leaf.awaits_session is none }
+}
+
+// Turns a volume's rows into its pages and its contents.
+fn bind(
+  all_leaves: [Leaf],
+  taken: [Shot],
+  texts: Map<Side, Text>,
+  entries: [Entry],
+) -> (List<Page>, List<Located>) {
+  require all_leaves.size <= max_rows, taken.size <= max_rows
+
+  // The curator gets the book whenever the rows keep the database's rule entry_ends_in_book.
+  claim never panics
+  claim succeeds == every entry in entries {
+    is_bound(entry.first, all_leaves) and is_bound(entry.last, all_leaves)
+  }
+
+  claim if succeeds {
+    result.0 == pages.lay_out(all_leaves.filter(leaf => leaf.awaits_session is none), taken, texts)
+      and result.1 == ranges.table_of_contents(entries, result.0)
+  }
+
+  laid_out = pages.lay_out(pages.in_book(all_leaves), taken, texts)
+  located = ranges.table_of_contents(entries, laid_out)
+  (laid_out, located)
 }
 
 fn show_shooting_list(viewer: Viewer, edit tx: Tx) -> ShootingList {
