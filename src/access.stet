@@ -138,7 +138,7 @@ pub type Leaves {}
 
 Leaves is tables.Shared {
   name = "leaf"
-  fixed = ["volume_id"]
+  fixed = ["volume_id", "id", "found_in"]
 }
 
 pub Leaves is row_ids.Table {
@@ -178,7 +178,7 @@ pub type Captures {}
 
 Captures is tables.Shared {
   name = "capture"
-  fixed = ["volume_id"]
+  fixed = ["volume_id", "id", "session", "face", "image"]
 }
 
 pub Captures is row_ids.Table {
@@ -198,7 +198,7 @@ pub type Transcriptions {}
 
 Transcriptions is tables.Shared {
   name = "transcription"
-  fixed = ["volume_id"]
+  fixed = ["volume_id", "face"]
 }
 
 pub fn transcriptions(volume: Id<Volumes>) -> sql.Rows<Transcriptions> {

@@ -19,9 +19,9 @@ fn remove(curator: Curator, edit tx: Tx, leaf: Id<Leaves>) {
   volume = curator.volume
   found = leaves.find(edit tx, volume.id, leaf)
   has_work = row.required(tx.one<Bool>("""
-    select exists (select 1 from {volume.captures()} where leaf = {leaf})
-      or exists (select 1 from {volume.transcriptions()} where leaf = {leaf})
-      or exists (select 1 from {volume.entries()} where {leaf} in (first_leaf, last_leaf))
+    select exists (select 1 from {access.captures(volume.id)} where leaf = {leaf})
+      or exists (select 1 from {access.transcriptions(volume.id)} where leaf = {leaf})
+      or exists (select 1 from {access.entries(volume.id)} where {leaf} in (first_leaf, last_leaf))
     """))
   if has_work or found.numbering.value is :restarts(_) {
     fail error.conflict(
@@ -58,6 +58,13 @@ fn fold(curator: Curator, edit tx: Tx, leaf: Id<Leaves>, wanted: Fold) {
 }
 
 fn joined_numbering(double: Numbering, kept: Numbering) -> Numbering {
+  // A fold never loses a restart or a plate, and never makes one up.
+  claim fails == (double is not :continues and kept is not :continues and double != kept)
+  claim if succeeds { result == double or result == kept }
+  claim if succeeds {
+    every given in [double, kept] { given is :continues or given == result }
+  }
+
   if kept is :continues { return double }
   if double is :continues or double == kept { return kept }
   fail error.conflict("The two leaves are numbered differently.", code: "numberings_differ")

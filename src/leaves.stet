@@ -69,8 +69,11 @@ pub data NewLeaves {
 
 pub NewLeaves is Json
 
-// Only the first of several new leaves restarts the numbering.
 fn NewLeaves.numbering_at(self, index: Int) -> Numbering {
+  // Only the first of several new leaves restarts the numbering, or its numbers would repeat.
+  claim if index > 0 { result is not :restarts(_) } else { result == @numbering }
+  claim (result is :unnumbered) == (@numbering is :unnumbered)
+
   if index > 0 and @numbering is :restarts(_) { :continues } else { @numbering }
 }
 

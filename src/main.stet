@@ -20,13 +20,35 @@ import ./sessions
 import ./transcriptions
 import ./volumes
 
+// Only a curator's own edit or a fold can write a transcription or an entry.
+claim never uses access.Locked.transcriptions except [
+  transcriptions.save,
+  transcriptions.remove,
+  corrections.fold,
+]
+
+claim never uses access.Locked.entries except [
+  contents.add_entry,
+  contents.replace_entry,
+  contents.remove_entry,
+  corrections.fold,
+]
+
+// The routes that shoot, review, insert, renumber and merge don't go through those either.
+fn add_photography_routes(edit router: http.Router<Text>) {
+  claim never uses access.Locked.transcriptions
+  claim never uses access.Locked.entries
+
+  leaves.add_routes(edit router)
+  sessions.add_routes(edit router)
+  captures.add_routes(edit router)
+}
+
 fn add_routes(edit router: http.Router<Text>) {
   accounts.add_routes(edit router)
   volumes.add_routes(edit router)
-  leaves.add_routes(edit router)
+  add_photography_routes(edit router)
   book.add_routes(edit router)
-  sessions.add_routes(edit router)
-  captures.add_routes(edit router)
   transcriptions.add_routes(edit router)
   contents.add_routes(edit router)
   corrections.add_routes(edit router)
