@@ -135,5 +135,56 @@ pub Migrations is db.Schema {
         """,
     ),
     db_rules.on_update("merge_is_final", "session", "old.state = 'open' or new.state = 'merged'"),
+
+    // Work only leaves its side in a fold, which deletes the leaf that it was on.
+    db_rules.on_update(
+      "transcription_stays_on_side",
+      "transcription",
+      """
+        new.face = old.face and (new.leaf = old.leaf
+          or new.text = old.text and not exists (select 1 from leaf where id = old.leaf))
+        """,
+    ),
+    db_rules.on_delete(
+      "fold_keeps_transcription",
+      "transcription",
+      """
+        exists (select 1 from leaf where id = old.leaf)
+          or exists (select 1 from transcription twin
+            where twin.volume_id = old.volume_id and twin.face = old.face and twin.text = old.text)
+        """,
+    ),
+    db_rules.on_update(
+      "capture_stays_on_side",
+      "capture",
+      """
+        new.face = old.face
+          and (new.leaf = old.leaf or not exists (select 1 from leaf where id = old.leaf))
+        """,
+    ),
+    db_rules.on_delete("capture_is_kept", "capture", "false"),
+
+    // A curator may move an entry's ends anywhere. A fold may only move those on the deleted leaf.
+    db_rules.on_update(
+      "fold_keeps_entry_ends",
+      "entry",
+      """
+        exists (select 1 from leaf where id = old.first_leaf)
+          and exists (select 1 from leaf where id = old.last_leaf)
+        or new.first_face = old.first_face and new.last_face = old.last_face
+          and (new.first_leaf = old.first_leaf
+            or not exists (select 1 from leaf where id = old.first_leaf))
+          and (new.last_leaf = old.last_leaf
+            or not exists (select 1 from leaf where id = old.last_leaf))
+        """,
+    ),
+    db_rules.on_delete(
+      "fold_keeps_entry",
+      "entry",
+      """
+        exists (select 1 from leaf where id = old.first_leaf)
+          and exists (select 1 from leaf where id = old.last_leaf)
+        """,
+    ),
   ]
 }

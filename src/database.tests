@@ -2,7 +2,9 @@ import keys
 import sql
 import server/scenarios
 import server/test_db
+import ./main
 import ./museum { Desk, with_server }
+import ./sides { Face }
 
 with scenarios
 with Keys, keys.KeyChecks = museum.fake_keys()
@@ -10,6 +12,20 @@ with Keys, keys.KeyChecks = museum.fake_keys()
 fn is_saved(statement: sql.Statement) -> Bool {
   with db.Pool = db.new_pool(), db.Db = test_db.of_scene() {
     db.transaction(tx => tx.execute(statement)) catch _ { return false }
+  }
+
+  true
+}
+
+// Tries a fold of leaf 1 that moves its work by this statement.
+fn is_fold_saved(move: sql.Statement) -> Bool {
+  with db.Pool = db.new_pool(), db.Db = test_db.of_scene() {
+    db.transaction(tx => {
+      tx.execute(move)
+      tx.execute("delete from leaf where id = 1")
+    }) catch _ {
+      return false
+    }
   }
 
   true
@@ -66,5 +82,78 @@ test "the database doesn't let a merge be undone" {
     _ = Desk(leaves: 0).open()
     expect is_saved("update session set state = 'merged'")
     expect not is_saved("update session set state = 'open'")
+  })
+}
+
+test "the database only lets a transcription leave its side in a fold, and with its text" {
+  with_server(() => {
+    _ = Desk(leaves: 3).transcribe(1, :front, "Rosa")
+    expect not is_saved("update transcription set leaf = 2")
+    expect not is_saved("update transcription set face = 'back'")
+    expect not is_fold_saved("delete from transcription")
+    expect not is_fold_saved("update transcription set leaf = 2, face = 'back'")
+    expect not is_fold_saved("update transcription set leaf = 2, text = 'Viola'")
+    expect is_fold_saved("update transcription set leaf = 2")
+  })
+}
+
+test "the database only lets a fold drop a transcription that has a twin" {
+  with_server(() => {
+    desk = Desk(leaves: 2)
+    for face in [Face.front, :back] { _ = desk.transcribe(1, face, "Rosa") }
+    _ = desk.transcribe(2, :front, "Rosa")
+    _ = desk.transcribe(2, :back, "Viola")
+    expect not is_fold_saved("delete from transcription where leaf = 1")
+    _ = desk.transcribe(2, :back, "Rosa")
+    expect is_fold_saved("delete from transcription where leaf = 1")
+  })
+}
+
+test "the database keeps every capture, and only lets one leave its side in a fold" {
+  with_server(() => {
+    Desk(leaves: 2).publish(1, :front)
+    expect not is_saved("update capture set leaf = 2")
+    expect not is_saved("update capture set face = 'back'")
+    expect not is_saved("delete from capture")
+    expect not is_fold_saved("update capture set leaf = 2, face = 'back'")
+    expect is_fold_saved("update capture set leaf = 2")
+  })
+}
+
+test "the database only lets a fold move the ends that were on its leaf, each to the same face" {
+  with_server(() => {
+    desk = Desk(leaves: 3)
+    _ = desk.insert(`{"before":1,"count":2}`)  // The order is 4 5 1 2 3.
+    _ = desk.add_entry("Herbs", (5, :front), (1, :front))
+    expect not is_fold_saved("delete from entry")
+    expect not is_fold_saved("update entry set last_leaf = 2, last_face = 'back'")
+    expect not is_fold_saved("update entry set last_leaf = 2, first_leaf = 4")
+
+    expect desk.replace_entry(1, "Herbs", (1, :front), (3, :front)).status() == 204
+    expect not is_fold_saved("delete from entry")
+    expect not is_fold_saved("update entry set first_leaf = 5, first_face = 'back'")
+    expect not is_fold_saved("update entry set first_leaf = 5, last_leaf = 2")
+    expect is_fold_saved("update entry set first_leaf = 5")
+  })
+}
+
+test "a database from before the later rules takes them on, with its rows" {
+  inserts: List<Sql> = [
+    "insert into volume (title) values ('Herbal')",
+    "insert into session (volume_id, name, state) values (1, 'A', 'merged'), (1, 'B', 'open')",
+    """
+      insert into leaf (volume_id, place, numbering, found_in)
+      select 1, n + 1, jsonb_build_object('type', 'continues'), nullif(n, 0)
+      from generate_series(0, 2) n
+      """,
+    """
+      insert into entry (volume_id, title, first_leaf, first_face, last_leaf, last_face)
+      values (1, 'Herbs', 1, 'back', 2, 'front')
+      """,
+  ]
+
+  test_db.run(main.main, Migrations.steps[..12], inserts: inserts, () => {
+    expect museum.admin().get("/volumes/1").text_at("contents.0.last.label") == "3"
+    expect not is_saved("update entry set last_leaf = 3")
   })
 }
