@@ -126,6 +126,8 @@ fn set_up_team(name: Str) -> Customer {
   _ = desk.reject(desk.shoot(open, leaf, :back).int_at("id"))
   _ = desk.transcribe(leaf, :front, name)
   _ = desk.get("/leaves/{leaf}/front/transcription")
+  _ = desk.transcribe(leaf, :back, name)
+  _ = desk.erase(leaf, :back)
   _ = desk.number(leaf, `{"type":"restarts","style":"roman"}`)
   _ = desk.add_entry(name, (leaf, :front), (added.int_at("leaves.1"), :back))
   _ = desk.fold(added.int_at("leaves.2"), into: leaf)

@@ -78,3 +78,39 @@ test "work that races a fold is either moved or refused" {
     expect (shot, desk.column("/captures", "items", "side.leaf")) is (201, "2") | (404, "")
   })
 }
+
+test "an entry that races a fold, a merge and an insertion is either on its sides or refused" {
+  set_time_limit(5m)
+  with_server(() => {
+    desk = Desk(leaves: 2)
+    session = desk.open()
+    _ = desk.find_leaf(session, `{}`)
+    statuses = simulate(only: [], () => tasks.map_index(4, i => match i {
+      0 => desk.add_entry("Herbs", (1, :back), (3, :front)).status()
+      1 => desk.fold(1, into: 2).status()
+      2 => desk.merge([session]).status()
+      else => desk.insert(`{"before":3}`).status()
+    }))
+
+    expect statuses[1..] == [204, 204, 201] and desk.pages("side.leaf") == "2 2 4 4 3 3"
+    ends = museum.rows(desk.get(""), "contents", ["first.label", "last.label"])
+    expect (statuses[0], ends.join(",")) is (201, "2 5") | (404, "") | (409, "")
+  })
+}
+
+test "a fold moves all of a leaf's work or none, whatever failed" {
+  set_time_limit(5m)
+  with_server(() => {
+    desk = Desk(leaves: 2)
+    desk.publish(1, :back)
+    _ = desk.transcribe(1, :back, "Rosa")
+    _ = desk.add_entry("Herbs", (1, :back), (1, :back))
+    reply = simulate(() => desk.fold(1, into: 2))
+
+    book = desk.get("")
+    pages = museum.rows(book, "pages", ["side.leaf", "capture.id", "transcription"]).join(", ")
+    outcome = (pages, book.int_at("contents.0.first.side.leaf"))
+    expect outcome == ("2 - -, 2 1 Rosa", 2)
+      or (outcome == ("1 - -, 1 1 Rosa, 2 - -, 2 - -", 1) and reply.end is not :status(204))
+  })
+}
