@@ -9,7 +9,7 @@ import ./access { Viewer, Volumes }
 import ./captures
 import ./contents
 import ./leaves
-import ./pages { Leaf, Page }
+import ./pages { Leaf, Page, max_rows }
 import ./ranges { Entry, Located }
 import ./shooting { ShootingList }
 import ./shots { Shot }
@@ -23,9 +23,6 @@ pub fn add_routes(edit router: http.Router<Text>) {
     group.query("GET /volumes/:volume/shooting-list", show_shooting_list)
   })
 }
-
-// Far above the quotas. A Map can't hold many more.
-const max_rows = 1 << 30
 
 data Book is Json { id: Id<Volumes>, title: Text, pages: List<Page>, contents: List<Located> }
 

@@ -6,6 +6,9 @@ import ./labels { Numbering }
 import ./shots { Shot, Status }
 import ./sides { Side }
 
+// The proofs that nothing panics need some limit, as a Map has one. This is far above the quotas.
+pub const max_rows = 1 << 30
+
 // A leaf that awaits a session isn't in the book until that's merged.
 pub data Leaf { id: Id<Leaves>, numbering: Numbering, awaits_session: Id<Sessions>? }
 pub Leaf is Json { writes_null = true }

@@ -19,14 +19,14 @@ spec fn is_page_of(end: End, side: Side, book: [Page]) -> Bool {
   }
 }
 
-pub spec fn is_place_of(located: Located, entry: Entry, book: [Page]) -> Bool {
+spec fn is_place_of(located: Located, entry: Entry, book: [Page]) -> Bool {
   located.id == entry.id
     and located.title == entry.title
     and is_page_of(located.first, entry.first, book)
     and is_page_of(located.last, entry.last, book)
 }
 
-pub spec fn are_within(entries: [Entry], book: [Page]) -> Bool {
+spec fn are_within(entries: [Entry], book: [Page]) -> Bool {
   every entry in entries {
     (any page in book { page.side == entry.first }) and any page in book { page.side == entry.last }
   }

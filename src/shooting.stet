@@ -2,7 +2,7 @@
 import json { Json }
 import server/row_ids { Id }
 import ./access { Sessions }
-import ./pages { Leaf, Page }
+import ./pages { Leaf, Page, max_rows }
 import ./shots { Shot, Status }
 import ./sides { Face, Side }
 
@@ -30,6 +30,10 @@ spec fn has_usable_shot(side: Side, taken: [Shot]) -> Bool {
 
 // Takes all of a volume's leaves, in order.
 pub fn list(leaves: [Leaf], taken: [Shot]) -> ShootingList {
+  require leaves.size <= max_rows, taken.size <= max_rows
+
+  claim never panics
+
   // No side goes without a picture unnoticed, whether or not its leaf is in the book yet.
   claim every leaf in leaves {
     every face: Face {
@@ -46,7 +50,7 @@ pub fn list(leaves: [Leaf], taken: [Shot]) -> ShootingList {
   claim every gap in result.waiting { not has_usable_shot(gap.side, taken) }
 
   claim (result.to_shoot, result.waiting)
-    == gaps(pages.lay_out(pages.in_book(leaves), taken, Map()))
+    == gaps(pages.lay_out(leaves.filter(leaf => leaf.awaits_session is none), taken, Map()))
   claim result.found == found_sides(leaves.filter(leaf => leaf.awaits_session is not none), taken)
 
   (to_shoot, waiting) = gaps(pages.lay_out(pages.in_book(leaves), taken, Map()))
