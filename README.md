@@ -68,14 +68,28 @@ The rest are under `/volumes/:volume`.
 - A volume holds up to 5,000 leaves, 50,000 captures, 5,000 contents entries and 32 MB of transcriptions, at up to 100 KB a side.
 
 ## What's proved, and what isn't
-**Proved,** of the functions that turn a volume's stored rows into the book, whenever they return:
-- Each leaf gives its front and then its back, and no capture or lack of one affects a position or a label.
-- Leaves are numbered with nothing skipped or repeated between restarts.
-- A page shows the pinned or latest of its own side's accepted, merged captures, if it has any. So it never shows a rejected one.
+**Proved,** of the functions that turn a volume's rows into the book and the shooting list:
+- Neither panics, at any size that the quotas allow. The book is made exactly if each entry's ends are on leaves that are in it, which the database keeps.
+- The book has the leaves that don't await a merge. Each gives its front and then its back, and no capture or lack of one affects a position or a label.
+- Each numbered side, front or back, follows the one before it, so nothing is skipped or repeated between restarts. A folio's two sides share a number. An Arabic or folio label spells its side's number.
+- A page shows the pinned or latest of its own side's accepted, merged captures, if it has any. So it never shows a rejected one. Its status is the one that fits that side's captures.
 - A page has its own side's transcription, whichever capture it shows.
-- A contents entry has the current positions and labels of its two sides.
-- A side of the book is listed to shoot exactly if it has no captures but rejected ones.
+- A contents entry has the current positions and labels of its two sides. Each is listed once, in reading order, with a part before the chapters inside it.
+- Every side with no accepted, merged capture is on the shooting list, even a found leaf's. `to_shoot` has just the book's sides with no captures but rejected ones, and `waiting` has the rest of those with no picture. Both list each page once, in order, with its position, label and status.
 
-**Checked by the database on every write:** a side has at most one pin and one transcription, a pinned capture is accepted, a rejection is final, no entry runs backward, and no leaf is deleted with a capture, a transcription or an entry's end on it.
+These proofs start at the rows that were loaded, and stop before the JSON. They don't cover running out of time or memory.
 
-**Only tested:** the SQL that loads and changes the rows (so inserting, merging and folding), how labels are spelled, including a back's number, the order of the contents, who may call each route, retries, races and quotas. The tests compare the server with a plain model over random work, and test/largest.py runs a volume that's at every limit.
+**Proved of the changes:**
+- Only a curator's edit of a transcription or an entry, or a fold, gets that table to write to. So shooting, reviewing, inserting, renumbering and merging can't change either. This trusts that src/access.stet hands those tables out in no other way, and says nothing of what the allowed statements do.
+- The numbering that's chosen for a fold loses no restart or plate, and of several new leaves only the first restarts. Storing those is only tested.
+
+**Checked by the database at each commit,** whoever writes:
+- A side has at most one pin and one transcription, and a pinned capture is accepted. A rejection and a merge are final, and no capture is deleted.
+- No entry runs backward, or starts or ends on a leaf that awaits its merge.
+- No leaf is deleted with a capture, a transcription or an entry's end on it.
+- A capture or a transcription only changes leaf if its old leaf is deleted with that, as in a fold, and it keeps its face. A transcription keeps its text too.
+- A fold can't drop an entry, change an end's face or move an end that wasn't on its leaf. It can only drop a transcription if the volume has the same text on the same face of another leaf.
+
+**Only tested:** the SQL that loads the rows, and that each change does what was asked. That includes where an insertion puts its leaves and that the others keep their order, which sessions a merge takes, and that a fold's work lands on the leaf that was named. So are the JSON, the spelling of Roman numerals (every one that a book can have), who may call each route, retries, races and quotas.
+
+src/model.tests makes every kind of change to a volume at random. After each, it compares the book and the shooting list with a plain model's, and checks that a second volume's rows are as they were. test/largest.py runs a volume that's at every limit.
