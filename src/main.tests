@@ -25,3 +25,12 @@ test "a curator adds a volume, and everyone sees it" {
     expect bo.get("/volumes").json_at("items") == `[{"id":1,"title":"Herbal"}]`
   })
 }
+
+test "the first admin's token is a setting, so no route replaces or revokes it" {
+  with_server(() => {
+    for method in ["POST", "DELETE"] {
+      reply = admin().call(method, "/accounts/1/token", "")
+      expect reply.status() == 409 and reply.text_at("code") == "token_is_setting"
+    }
+  })
+}
