@@ -34,3 +34,16 @@ test "the first admin's token is a setting, so no route replaces or revokes it" 
     }
   })
 }
+
+test "an account's token stops working exactly if the admin is told so" {
+  method = each("POST", "DELETE")
+  with_server(() => {
+    // These are accounts 1 to 5.
+    owners = [admin()] + Role.all.map(role => hire(role.name, role))
+    boss = hire("boss", :admin)
+    for at, owner in owners {
+      is_done = boss.call(method, "/accounts/{at + 1}/token", "").status() is 201 | 204
+      expect owner.get("/volumes").status() == if is_done { 401 } else { 200 }
+    }
+  })
+}
