@@ -31,7 +31,7 @@ Every request has a bearer token, apart from `GET /healthz`. An account is an `o
 | Route | Who | Body or reply |
 |-|-|-|
 | `GET`, `POST /accounts` | admin | `{name, role}` |
-| `POST`, `DELETE /accounts/:id/token` | admin | Replaces or revokes the account's token |
+| `POST`, `DELETE /accounts/:id/token` | admin | Replaces or revokes the account's token. Account 1's is ADMIN_TOKEN, so it gets 409 |
 | `GET /volumes` | anyone | The catalog |
 | `POST /volumes` | curator | `{title}` |
 | `GET /volumes/:volume` | anyone | The book: its `pages` in order, and its `contents` |

@@ -1,4 +1,5 @@
 // An admin adds accounts, and hands out their tokens.
+import error
 import json { Json }
 import sql { Row }
 import server/auth
@@ -35,13 +36,22 @@ fn add_account(admin: Staff<Text>, edit tx: Tx, new: NewAccount) -> Created<Adde
     """)))
 }
 
-// The account's last token stops working.
 fn replace_token(admin: Staff<Text>, edit tx: Tx, id: Int) -> http.Response {
   token = auth.new_token()
-  tx.must_change("update {access.accounts(admin)} set token_hash = {token.hash} where id = {id}")
+  set_token(admin, edit tx, id, token.hash)
   http.json_with_token(201, "token", token)
 }
 
-fn revoke_token(admin: Staff<Text>, edit tx: Tx, id: Int) {
-  tx.must_change("update {access.accounts(admin)} set token_hash = null where id = {id}")
+fn revoke_token(admin: Staff<Text>, edit tx: Tx, id: Int) { set_token(admin, edit tx, id, none) }
+
+// The account's last token stops working.
+fn set_token(admin: Staff<Text>, edit tx: Tx, id: Int, hash: [u8; 32]?) {
+  if id == access.first_admin_id {
+    fail error.conflict(
+      "This account's token is ADMIN_TOKEN. Change that, and restart the server.",
+      code: "token_is_setting",
+    )
+  }
+
+  tx.must_change("update {access.accounts(admin)} set token_hash = {hash} where id = {id}")
 }

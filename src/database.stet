@@ -186,5 +186,15 @@ pub Migrations is db.Schema {
           and exists (select 1 from leaf where id = old.last_leaf)
         """,
     ),
+
+    // A token stored beside ADMIN_TOKEN would outlive a change of that setting.
+    db.step(
+      "first_admin_has_no_stored_token",
+      """
+        update account set token_hash = null where id = 1;
+        alter table account
+          add constraint first_admin_has_no_stored_token check (id <> 1 or token_hash is null)
+        """,
+    ),
   ]
 }

@@ -157,3 +157,16 @@ test "a database from before the later rules takes them on, with its rows" {
     expect not is_saved("update entry set last_leaf = 3")
   })
 }
+
+test "an upgrade drops a token that was stored for the first admin, and keeps the others" {
+  inserts: List<Sql> = [
+    "update account set token_hash = sha256('spare')",
+    "insert into account (name, role, token_hash) values ('ann', 'admin', sha256('kept'))",
+  ]
+
+  test_db.run(main.main, Migrations.steps[..12], inserts: inserts, () => {
+    expect museum.with_token("admin", "spare").get("/volumes").status() == 401
+    expect museum.with_token("ann", "kept").get("/volumes").status() == 200
+    expect not is_saved("update account set token_hash = sha256('spare') where id = 1")
+  })
+}

@@ -31,7 +31,7 @@ pub fn first_volume_rows() -> List<List<Text?>> {
     """)
 }
 
-fn with_token(name: Str, token: Str) -> TestClient {
+pub fn with_token(name: Str, token: Str) -> TestClient {
   as_user(name).with_header("authorization", "Bearer {token}")
 }
 
