@@ -1,4 +1,5 @@
-import server/scenarios { anonymous }
+import tasks
+import server/scenarios { anonymous, wait }
 import ./museum { admin, hire, with_server }
 
 with scenarios
@@ -45,5 +46,20 @@ test "an account's token stops working exactly if the admin is told so" {
       is_done = boss.call(method, "/accounts/{at + 1}/token", "").status() is 201 | 204
       expect owner.get("/volumes").status() == if is_done { 401 } else { 200 }
     }
+  })
+}
+
+test "an admin whose token is revoked can't get a new one by a request that was under way" {
+  with_server(() => {
+    eve = hire("eve", :admin).with_slow_body(500ms)
+    statuses = tasks.all(
+      () => eve.post("/accounts/2/token", `{}`).status(),
+      () => {
+        wait(100ms)
+        admin().delete("/accounts/2/token").status()
+      },
+    )
+
+    expect statuses == (401, 204)
   })
 }
