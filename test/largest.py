@@ -1,47 +1,13 @@
 #!/usr/bin/env python3
 """Fills one volume to every limit, and sends the built server each kind of request about it."""
-import json
-import os
-import subprocess
-import time
-import urllib.error
-import urllib.request
+from museum import call, side, sql, with_server
 
-TOKEN = "an-admin-token-for-scripts"
 VOLUME = "/volumes/1"
-
-
-def call(status, method, path, body=None):
-    data = None if body is None else json.dumps(body).encode()
-    headers = {"Authorization": f"Bearer {TOKEN}", "Content-Type": "application/json"}
-    request = urllib.request.Request(os.environ["URL"] + path, data, headers, method=method)
-    started = time.monotonic()
-    try:
-        reply = urllib.request.urlopen(request, timeout=120)
-    except urllib.error.HTTPError as refusal:
-        reply = refusal
-    text = reply.read()
-    print(f"{time.monotonic() - started:6.2f} s {len(text):10} bytes  {method} {path}", flush=True)
-    assert reply.status == status, (reply.status, text[:300])
-    return json.loads(text) if text else None
-
-
-def wait_for_server():
-    for _ in range(300):
-        try:
-            return urllib.request.urlopen(os.environ["URL"] + "/healthz").close()
-        except OSError:
-            time.sleep(0.1)
-    raise SystemExit("The server didn't start.")
-
-
-def side(leaf, face="front"):
-    return {"leaf": leaf, "face": face}
 
 
 def fill():
     """Leaves room for one more of each thing. JSON spells chr(1) in six bytes, the worst case."""
-    subprocess.run(["psql", os.environ["DATABASE_URL"], "-qc", """
+    sql("""
         insert into capture (volume_id, session, leaf, face, image, verdict)
           select 1, 1, n / 2 % 4999 + 1, (array['front', 'back'])[n % 2 + 1],
             repeat(chr(1), 1000), 'accepted'
@@ -50,7 +16,7 @@ def fill():
           select 1, n, 'front', repeat(chr(1), 100000) from generate_series(1, 319) n;
         insert into entry (volume_id, title, first_leaf, first_face, last_leaf, last_face)
           select 1, repeat(chr(1), 500), n, 'front', 4999, 'back' from generate_series(1, 4999) n
-        """], check=True)
+        """)
 
 
 def exercise():
@@ -90,10 +56,4 @@ def exercise():
     call(204, "DELETE", f"{VOLUME}/leaves/5000")
 
 
-server = subprocess.Popen([os.environ["PROGRAM"]], env={**os.environ, "ADMIN_TOKEN": TOKEN})
-try:
-    wait_for_server()
-    exercise()
-finally:
-    server.terminate()
-    server.wait()
+with_server(exercise)
