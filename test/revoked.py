@@ -1,0 +1,39 @@
+#!/usr/bin/env python3
+"""A write that waits for its volume is refused if its token is revoked meanwhile.
+
+This is a script because a scene's own transaction can't wait while it holds a lock.
+"""
+import subprocess
+import time
+from concurrent.futures import ThreadPoolExecutor
+
+from museum import PSQL, call, sql, with_server
+
+PATH = "/volumes/1/leaves/1/front/transcription"
+WAITERS = """
+    select count(*) from pg_stat_activity
+    where datname = current_database() and wait_event_type = 'Lock'
+    """
+
+
+def exercise():
+    call(201, "POST", "/volumes", {"title": "Herbal"})
+    call(201, "POST", "/volumes/1/leaves", {})
+    call(201, "POST", "/accounts", {"name": "eve", "role": "curator"})
+    token = call(201, "POST", "/accounts/2/token")["token"]
+
+    holder = subprocess.Popen(PSQL, stdin=subprocess.PIPE, stdout=subprocess.PIPE, text=True)
+    with ThreadPoolExecutor() as pool, holder:  # The lock ends with this block.
+        print("begin; select id from volume for update;", file=holder.stdin, flush=True)
+        assert holder.stdout.readline() == "1\n"
+        write = pool.submit(call, 401, "PUT", PATH, {"text": "Rosa"}, token)
+        while sql(WAITERS) == "0":
+            assert not write.done()
+            time.sleep(0.05)
+        call(204, "DELETE", "/accounts/2/token")
+
+    write.result()
+    call(404, "GET", PATH)
+
+
+with_server(exercise)
