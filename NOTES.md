@@ -25,4 +25,5 @@
 - To move a leaf, insert a new one at the right place, and fold the old one into it.
 - A fold is refused if a face has two different transcriptions, if the leaves' numberings differ and neither just continues, or if a chapter would run backward. Where both leaves have a pin, the kept leaf's stands.
 - A leaf can only be folded into one that's in the book, or that awaits the same session.
+- Once a token is revoked or replaced, a write that it had begun to send, or that was waiting its turn, gets 401. Only one that the database is already carrying out can finish.
 - If two curators save the same transcription or entry, the later save wins.

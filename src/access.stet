@@ -22,38 +22,69 @@ pub Role is Row
 // The first migration adds this account.
 pub const first_admin_id = 1
 
+// An account, and the token that it signed in with. ADMIN_TOKEN has no stored hash.
+pub type Bearer { account: Int, token_hash: [u8; 32]? }
+
+fn account_id(bearer: Bearer) -> Text { "{bearer.account}" }
+
 data TokenOwner is Row { id: Int, role: Role }
 
 // The first admin's token is a setting. Every other is stored, as its hash.
-pub fn sign_in(request: http.SignInRequest, admin_token: keys.Key) -> auth.SignIn<Text> {
+pub fn sign_in(request: http.SignInRequest, admin_token: keys.Key) -> auth.SignIn<Bearer> {
   proof = auth.verify_key("ADMIN_TOKEN", request.bearer(), admin_token) catch e {
     return auth.key_unavailable(e)
   }
 
   if proof is not none {
-    return auth.by_proof_lookup(proof, _ => :found("{first_admin_id}", Int(Role.admin)))
+    bearer = Bearer { account: first_admin_id, token_hash: none }
+    return auth.by_proof_lookup_with_id(proof, _ => :found(bearer, Int(Role.admin)), account_id)
   }
 
-  auth.by_hash(request.bearer(), hash => {
-    owner = Accounts.whole().find_by_token<TokenOwner>("token_hash", hash) else return :unknown
-    :found("{owner.id}", Int(owner.role))
-  })
+  auth.by_hash_with_id(request.bearer(), find_bearer, account_id)
+}
+
+fn find_bearer(take hash: [u8; 32]) -> auth.LookupResult<Bearer> {
+  owner = Accounts.whole().find_by_token<TokenOwner>("token_hash", hash) else return :unknown
+  :found(Bearer { account: owner.id, token_hash: hash }, Int(owner.role))
+}
+
+// A token can be revoked or replaced while its request waits for a body or a lock. So each write
+// looks again once it has its turn.
+fn check_token(bearer: Bearer, edit tx: Tx) {
+  owner = tx.one<Int>("""
+    select id from {Accounts.rows()}
+    where id = {bearer.account} and token_hash is not distinct from {bearer.token_hash}
+    """)
+  if owner is none { fail error.new(401, code: "token_ended") }
 }
 
 // An admin may do any job.
-fn check_role(caller: SignedIn<Text>, job: Role) {
+fn check_role(caller: SignedIn<Bearer>, job: Role) {
   claim succeeds == (caller.role == Int(job) or caller.role == Int(Role.admin))
 
   if caller.role != Int(job) and caller.role != Int(Role.admin) { fail error.forbidden() }
 }
 
+// An admin whose transaction has locked the first account's row, so changes to accounts take turns.
+pub check Admin {}
+
+pub Admin is verbs.Caller<Bearer> {
+  checks = ["admin"]
+  fn admit(take by: Staff<Bearer>, _given: (), edit tx: Tx) -> Admin {
+    _ = tx.one<Int>("select id from {Accounts.rows()} where id = {first_admin_id} for update")
+    check_token(by.id, edit tx)
+    Admin {}
+  }
+}
+
 // A curator, on a route that names no volume.
 pub check Cataloger {}
 
-pub Cataloger is verbs.Caller<Text> {
+pub Cataloger is verbs.Caller<Bearer> {
   checks = ["curator"]
-  fn admit(take by: SignedIn<Text>, _given: (), edit _tx: verbs.NoDatabase) -> Cataloger {
+  fn admit(take by: SignedIn<Bearer>, _given: (), edit tx: Tx) -> Cataloger {
     check_role(by, :curator)
+    check_token(by.id, edit tx)
     Cataloger {}
   }
 }
@@ -64,9 +95,9 @@ data VolumeRow is Row { id: Id<Volumes>, title: Text }
 // Anyone who is signed in may read any volume.
 pub check Viewer { pub readonly volume: Id<Volumes>, pub readonly title: Text }
 
-pub Viewer is verbs.Caller<Text> {
+pub Viewer is verbs.Caller<Bearer> {
   checks = ["volume"]
-  fn admit(take _by: SignedIn<Text>, given: InVolume, edit tx: Tx) -> Viewer {
+  fn admit(take _by: SignedIn<Bearer>, given: InVolume, edit tx: Tx) -> Viewer {
     found = error.found(tx.find<VolumeRow>(volumes(), given.volume))
     Viewer { volume: found.id, title: found.title }
   }
@@ -76,35 +107,36 @@ pub Viewer is verbs.Caller<Text> {
 // tables, so changes to one volume take turns.
 pub check Locked { pub readonly id: Id<Volumes> }
 
-fn lock_for(job: Role, caller: SignedIn<Text>, given: InVolume, edit tx: Tx) -> Locked {
+fn lock_for(job: Role, caller: SignedIn<Bearer>, given: InVolume, edit tx: Tx) -> Locked {
   check_role(caller, job)
   id = tx.one<Id<Volumes>>("select id from {Volumes.rows()} where id = {given.volume} for update")
+  check_token(caller.id, edit tx)
   Locked { id: error.found(id) }
 }
 
 pub check Curator { pub readonly volume: Locked }
 
-pub Curator is verbs.Caller<Text> {
+pub Curator is verbs.Caller<Bearer> {
   checks = ["curator"]
-  fn admit(take by: SignedIn<Text>, given: InVolume, edit tx: Tx) -> Curator {
+  fn admit(take by: SignedIn<Bearer>, given: InVolume, edit tx: Tx) -> Curator {
     Curator { volume: lock_for(:curator, by, given, edit tx) }
   }
 }
 
 pub check Operator { pub readonly volume: Locked }
 
-pub Operator is verbs.Caller<Text> {
+pub Operator is verbs.Caller<Bearer> {
   checks = ["operator"]
-  fn admit(take by: SignedIn<Text>, given: InVolume, edit tx: Tx) -> Operator {
+  fn admit(take by: SignedIn<Bearer>, given: InVolume, edit tx: Tx) -> Operator {
     Operator { volume: lock_for(:operator, by, given, edit tx) }
   }
 }
 
 pub check Reviewer { pub readonly volume: Locked }
 
-pub Reviewer is verbs.Caller<Text> {
+pub Reviewer is verbs.Caller<Bearer> {
   checks = ["reviewer"]
-  fn admit(take by: SignedIn<Text>, given: InVolume, edit tx: Tx) -> Reviewer {
+  fn admit(take by: SignedIn<Bearer>, given: InVolume, edit tx: Tx) -> Reviewer {
     Reviewer { volume: lock_for(:reviewer, by, given, edit tx) }
   }
 }
@@ -112,15 +144,11 @@ pub Reviewer is verbs.Caller<Text> {
 // ## Tables
 
 pub type Accounts {}
+Accounts is tables.Shared { name = "account" }
 
-Accounts is tables.OfMember {
-  name = "account"
-  member_column = "id"
-}
+pub fn accounts(_admin: Staff<Bearer>) -> sql.Rows<Accounts> { Accounts.rows().read_only() }
 
-pub fn accounts(admin: Staff<Text>) -> sql.Writable<Accounts, sql.Everyone> {
-  Accounts.whole().for_staff(admin)
-}
+pub fn Admin.accounts(self) -> sql.Writable<Accounts, sql.Everyone> { Accounts.rows() }
 
 pub type Volumes {}
 Volumes is tables.Shared { name = "volume" }

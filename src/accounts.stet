@@ -8,9 +8,9 @@ import server/http { Created, Staff }
 import server/owned
 import server/row
 import server/verbs { Verbs }
-import ./access { Role }
+import ./access { Admin, Bearer, Role }
 
-pub fn add_routes(edit router: http.Router<Text>) {
+pub fn add_routes(edit router: http.Router<Bearer>) {
   router.read("GET /accounts", list_accounts)
   router.change("POST /accounts", add_account)
 
@@ -25,27 +25,27 @@ data NewAccount is Json { name: Name, role: Role }
 data Added is Json, Row { id: Int }
 data Account is Json, Row { id: Int, name: Text, role: Role }
 
-fn list_accounts(admin: Staff<Text>, paging: owned.Wanted<100>) -> Page<Account> {
+fn list_accounts(admin: Staff<Bearer>, paging: owned.Wanted<100>) -> Page<Account> {
   db.page<Account>(access.accounts(admin), "id", paging.page())
 }
 
-fn add_account(admin: Staff<Text>, edit tx: Tx, new: NewAccount) -> Created<Added> {
+fn add_account(admin: Admin, edit tx: Tx, new: NewAccount) -> Created<Added> {
   Created(row.required(tx.execute_one<Added>("""
-    insert into {access.accounts(admin)} (name, role) values ({new.name}, {new.role})
+    insert into {admin.accounts()} (name, role) values ({new.name}, {new.role})
     returning *
     """)))
 }
 
-fn replace_token(admin: Staff<Text>, edit tx: Tx, id: Int) -> http.Response {
+fn replace_token(admin: Admin, edit tx: Tx, id: Int) -> http.Response {
   token = auth.new_token()
   set_token(admin, edit tx, id, token.hash)
   http.json_with_token(201, "token", token)
 }
 
-fn revoke_token(admin: Staff<Text>, edit tx: Tx, id: Int) { set_token(admin, edit tx, id, none) }
+fn revoke_token(admin: Admin, edit tx: Tx, id: Int) { set_token(admin, edit tx, id, none) }
 
 // The account's last token stops working.
-fn set_token(admin: Staff<Text>, edit tx: Tx, id: Int, hash: [u8; 32]?) {
+fn set_token(admin: Admin, edit tx: Tx, id: Int, hash: [u8; 32]?) {
   if id == access.first_admin_id {
     fail error.conflict(
       "This account's token is ADMIN_TOKEN. Change that, and restart the server.",
@@ -53,5 +53,5 @@ fn set_token(admin: Staff<Text>, edit tx: Tx, id: Int, hash: [u8; 32]?) {
     )
   }
 
-  tx.must_change("update {access.accounts(admin)} set token_hash = {hash} where id = {id}")
+  tx.must_change("update {admin.accounts()} set token_hash = {hash} where id = {id}")
 }

@@ -5,7 +5,7 @@ import server/db { Tx }
 import server/http
 import server/row_ids { Id }
 import server/verbs { Verbs }
-import ./access { Viewer, Volumes }
+import ./access { Bearer, Viewer, Volumes }
 import ./captures
 import ./contents
 import ./leaves
@@ -16,7 +16,7 @@ import ./shots { Shot }
 import ./sides { Side }
 import ./transcriptions
 
-pub fn add_routes(edit router: http.Router<Text>) {
+pub fn add_routes(edit router: http.Router<Bearer>) {
   // These read a whole volume. test/largest.py tries the largest that the quotas allow.
   router.with(http.Options { cpu: 10s, memory: 2 << 30 }, group => {
     group.query("GET /volumes/:volume", show_book)

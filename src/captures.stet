@@ -9,13 +9,13 @@ import server/owned
 import server/row
 import server/row_ids { Id }
 import server/verbs { Verbs }
-import ./access { Captures, Leaves, Operator, Reviewer, Sessions, Viewer, Volumes }
+import ./access { Bearer, Captures, Leaves, Operator, Reviewer, Sessions, Viewer, Volumes }
 import ./leaves
 import ./sessions
 import ./shots { Shot, Verdict }
 import ./sides { Face, Side }
 
-pub fn add_routes(edit router: http.Router<Text>) {
+pub fn add_routes(edit router: http.Router<Bearer>) {
   router.query("GET /volumes/:volume/captures", list_captures)
   router.change("POST /volumes/:volume/sessions/:session/captures", register)
   router.change("POST /volumes/:volume/captures/:capture/accept", accept)

@@ -8,13 +8,13 @@ import server/http { Created }
 import server/row
 import server/row_ids { Id }
 import server/verbs { Verbs }
-import ./access { Curator, Leaves, Locked, Volumes }
+import ./access { Bearer, Curator, Leaves, Locked, Volumes }
 import ./leaves
 import ./ranges
 import ./sides { Face, Side }
 import ./volumes { Title }
 
-pub fn add_routes(edit router: http.Router<Text>) {
+pub fn add_routes(edit router: http.Router<Bearer>) {
   router.change("POST /volumes/:volume/contents", add_entry)
   router.change("PUT /volumes/:volume/contents/:entry", replace_entry)
   router.change("DELETE /volumes/:volume/contents/:entry", remove_entry)

@@ -6,11 +6,11 @@ import server/http
 import server/row
 import server/row_ids { Id }
 import server/verbs { Verbs }
-import ./access { Curator, Leaves, Locked }
+import ./access { Bearer, Curator, Leaves, Locked }
 import ./labels { Numbering }
 import ./leaves
 
-pub fn add_routes(edit router: http.Router<Text>) {
+pub fn add_routes(edit router: http.Router<Bearer>) {
   router.change("DELETE /volumes/:volume/leaves/:leaf", remove)
   router.change("POST /volumes/:volume/leaves/:leaf/fold", fold)
 }

@@ -8,11 +8,11 @@ import server/http { Created }
 import server/row
 import server/row_ids { Id }
 import server/verbs { Verbs }
-import ./access { Curator, Leaves, Locked, Sessions, Viewer, Volumes }
+import ./access { Bearer, Curator, Leaves, Locked, Sessions, Viewer, Volumes }
 import ./labels { Numbering }
 import ./pages
 
-pub fn add_routes(edit router: http.Router<Text>) {
+pub fn add_routes(edit router: http.Router<Bearer>) {
   router.query("GET /volumes/:volume/leaves", list_leaves)
   router.change("POST /volumes/:volume/leaves", add_leaves)
   router.change("PATCH /volumes/:volume/leaves/:leaf", set_numbering)

@@ -8,7 +8,7 @@ import system
 import server/config
 import server/db { Db, Tx }
 import server/http
-import ./access { Role }
+import ./access { Bearer, Role }
 import ./accounts
 import ./book
 import ./captures
@@ -35,7 +35,7 @@ claim never uses access.Locked.entries except [
 ]
 
 // The routes that shoot, review, insert, renumber and merge don't go through those either.
-fn add_photography_routes(edit router: http.Router<Text>) {
+fn add_photography_routes(edit router: http.Router<Bearer>) {
   claim never uses access.Locked.transcriptions
   claim never uses access.Locked.entries
 
@@ -44,7 +44,7 @@ fn add_photography_routes(edit router: http.Router<Text>) {
   captures.add_routes(edit router)
 }
 
-fn add_routes(edit router: http.Router<Text>) {
+fn add_routes(edit router: http.Router<Bearer>) {
   accounts.add_routes(edit router)
   volumes.add_routes(edit router)
   add_photography_routes(edit router)

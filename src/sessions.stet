@@ -8,11 +8,11 @@ import server/owned
 import server/row
 import server/row_ids { Id }
 import server/verbs { Verbs }
-import ./access { Curator, Locked, Operator, Sessions, Viewer }
+import ./access { Bearer, Curator, Locked, Operator, Sessions, Viewer }
 import ./leaves
 import ./volumes { Title }
 
-pub fn add_routes(edit router: http.Router<Text>) {
+pub fn add_routes(edit router: http.Router<Bearer>) {
   router.query("GET /volumes/:volume/sessions", list_sessions)
   router.change("POST /volumes/:volume/sessions", open_session)
   router.change("POST /volumes/:volume/sessions/:session/leaves", add_found_leaves)

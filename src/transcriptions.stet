@@ -7,11 +7,11 @@ import server/http
 import server/row
 import server/row_ids { Id }
 import server/verbs { Verbs }
-import ./access { Curator, Leaves, Viewer, Volumes }
+import ./access { Bearer, Curator, Leaves, Viewer, Volumes }
 import ./leaves
 import ./sides { Face, Side }
 
-pub fn add_routes(edit router: http.Router<Text>) {
+pub fn add_routes(edit router: http.Router<Bearer>) {
   router.query("GET /volumes/:volume/leaves/:leaf/:face/transcription", show)
   router.change("PUT /volumes/:volume/leaves/:leaf/:face/transcription", save)
   router.change("DELETE /volumes/:volume/leaves/:leaf/:face/transcription", remove)

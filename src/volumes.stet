@@ -7,9 +7,9 @@ import server/owned
 import server/row
 import server/row_ids { Id }
 import server/verbs { Verbs }
-import ./access { Cataloger, Volumes }
+import ./access { Bearer, Cataloger, Volumes }
 
-pub fn add_routes(edit router: http.Router<Text>) {
+pub fn add_routes(edit router: http.Router<Bearer>) {
   router.read("GET /volumes", list_volumes)
   router.change("POST /volumes", add_volume)
 }
@@ -19,7 +19,7 @@ pub type Title = Text where 1 <= it.char_count() <= 500
 data NewVolume is Json { title: Title }
 data Volume is Json, Row { id: Id<Volumes>, title: Text }
 
-fn list_volumes(_: SignedIn<Text>, paging: owned.Wanted<100>) -> Page<Volume> {
+fn list_volumes(_: SignedIn<Bearer>, paging: owned.Wanted<100>) -> Page<Volume> {
   db.page<Volume>(access.volumes(), "id", paging.page())
 }
 
