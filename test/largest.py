@@ -5,11 +5,31 @@ from museum import call, side, sql, with_server
 VOLUME = "/volumes/1"
 
 
+def mislead_planner():
+    """Leaves Postgres with statistics that know only of another volume, as a new one finds them."""
+    call(201, "POST", "/volumes", {"title": "Bestiary"})
+    sql("""
+        insert into session (id, volume_id, name)
+          select -n, 2, 'Monday' from generate_series(1, 300) n;
+        insert into leaf (id, volume_id, place, numbering)
+          select id, 2, id, '{"type": "continues"}' from session;
+        insert into capture (id, volume_id, session, leaf, face, image)
+          select id, 2, id, id, 'front', 'wolf.tif' from leaf;
+        insert into transcription (volume_id, leaf, face, text)
+          select 2, id, 'front', 'Lupus' from leaf;
+        insert into entry (id, volume_id, title, first_leaf, first_face, last_leaf, last_face)
+          select id, 2, 'Wolf', id, 'front', id, 'back' from leaf
+        """)
+    for table in ["session", "leaf", "capture", "transcription", "entry"]:
+        sql(f"alter table {table} set (autovacuum_enabled = false); analyze {table}")
+
+
 def fill():
     """Leaves room for one more of each thing. JSON spells chr(1) in six bytes, the worst case."""
     sql("""
+        insert into session (volume_id, name) select 1, 'Reshoot' from generate_series(2, 50000);
         insert into capture (volume_id, session, leaf, face, image, verdict)
-          select 1, 1, n / 2 % 4999 + 1, (array['front', 'back'])[n % 2 + 1],
+          select 1, n % 1000 + 1, n / 2 % 4999 + 1, (array['front', 'back'])[n % 2 + 1],
             repeat(chr(1), 1000), 'accepted'
           from generate_series(1, 49999) n;
         insert into transcription (volume_id, leaf, face, text)
@@ -21,6 +41,7 @@ def fill():
 
 def exercise():
     call(201, "POST", "/volumes", {"title": "Herbal"})
+    mislead_planner()
     call(201, "POST", f"{VOLUME}/leaves", {"count": 4999})
     call(201, "POST", f"{VOLUME}/sessions", {"name": "Monday"})
     fill()
@@ -39,7 +60,7 @@ def exercise():
 
     gaps = call(200, "GET", f"{VOLUME}/shooting-list")
     assert len(gaps["waiting"]) == 9998 and len(gaps["found"]) == 2
-    call(204, "POST", f"{VOLUME}/merge", {"sessions": [1]})
+    call(204, "POST", f"{VOLUME}/merge", {"sessions": list(range(1, 1001))})
     call(204, "POST", f"{VOLUME}/captures/50000/accept")
     call(204, "PUT", f"{VOLUME}/captures/50000/pin")
     call(204, "POST", f"{VOLUME}/captures/1/reject", {"reason": "blurred"})
@@ -51,6 +72,7 @@ def exercise():
     assert len(call(200, "GET", f"{VOLUME}/shooting-list")["to_shoot"]) == 2
     assert len(call(200, "GET", f"{VOLUME}/leaves")["items"]) == 5000
     assert len(call(200, "GET", f"{VOLUME}/captures")["items"]) == 500
+    assert len(call(200, "GET", f"{VOLUME}/sessions")["items"]) == 100
 
     call(204, "POST", f"{VOLUME}/leaves/4999/fold", {"into": 4998})
     call(204, "DELETE", f"{VOLUME}/leaves/5000")

@@ -8,6 +8,7 @@ import urllib.request
 
 TOKEN = "an-admin-token-for-scripts"
 PSQL = ["psql", os.environ["DATABASE_URL"], "-XAtq"]
+MAX_SECONDS = 15  # The largest request should take about one.
 
 
 def call(status, method, path, body=None, token=TOKEN):
@@ -20,8 +21,10 @@ def call(status, method, path, body=None, token=TOKEN):
     except urllib.error.HTTPError as refusal:
         reply = refusal
     text = reply.read()
-    print(f"{time.monotonic() - started:6.2f} s {len(text):10} bytes  {method} {path}", flush=True)
+    seconds = time.monotonic() - started
+    print(f"{seconds:6.2f} s {len(text):10} bytes  {method} {path}", flush=True)
     assert reply.status == status, (reply.status, text[:300])
+    assert seconds < MAX_SECONDS, f"{method} {path} took {seconds:.0f} s"
     return json.loads(text) if text else None
 
 
