@@ -39,15 +39,24 @@ data Capture {
 Capture is Json { writes_null = true }
 Capture is Row
 
-fn shot_rows(volume: Id<Volumes>) -> sql.Rows<Shot> {
-  """
-    select capture.id, leaf, face, image, verdict, is_pinned, state = 'merged' as is_merged
-    from {access.captures(volume)} join {access.sessions(volume)} on session.id = capture.session
-    """
+// Leaves out the reason, which can be long.
+data ShotRow is Row {
+  id: Int,
+  session: Id<Sessions>,
+  side: Side,
+  image: Text,
+  verdict: Verdict,
+  is_pinned: Bool,
+}
+
+fn ShotRow.shot(self, merged: Set<Id<Sessions>>) -> Shot {
+  is_merged = merged.has(@session)
+  Shot { id: @id, side: @side, image: @image, verdict: @verdict, is_pinned: @is_pinned, is_merged }
 }
 
 pub fn all_shots(edit tx: Tx, volume: Id<Volumes>) -> List<Shot> {
-  tx.all<Shot>("select * from {shot_rows(volume)} shot")
+  merged = sessions.merged_ids(edit tx, volume)
+  tx.all<ShotRow>("select * from {access.captures(volume)}").map(found => found.shot(merged))
 }
 
 data Filter is http.Query {
@@ -118,7 +127,9 @@ fn reject(reviewer: Reviewer, edit tx: Tx, capture: Id<Captures>, rejection: Rej
 }
 
 fn pin(reviewer: Reviewer, edit tx: Tx, capture: Id<Captures>) {
-  shot = error.found(tx.find<Shot>(shot_rows(reviewer.volume.id), capture))
+  rows = reviewer.volume.captures()
+  found = error.found(tx.find<ShotRow>(rows, capture))
+  shot = found.shot(sessions.merged_ids(edit tx, reviewer.volume.id))
   if not shot.is_usable() {
     fail error.conflict(
       "Only an accepted capture of a merged session can be pinned.",
@@ -126,7 +137,6 @@ fn pin(reviewer: Reviewer, edit tx: Tx, capture: Id<Captures>) {
     )
   }
 
-  rows = reviewer.volume.captures()
   tx.execute("""
     update {rows} set is_pinned = false
     where leaf = {shot.side.leaf} and face = {shot.side.face} and is_pinned

@@ -23,7 +23,7 @@ fn remove(curator: Curator, edit tx: Tx, leaf: Id<Leaves>) {
       or exists (select 1 from {access.transcriptions(volume.id)} where leaf = {leaf})
       or exists (select 1 from {access.entries(volume.id)} where {leaf} in (first_leaf, last_leaf))
     """))
-  if has_work or found.numbering.value is :restarts(_) {
+  if has_work or found.numbering is :restarts(_) {
     fail error.conflict(
       "That leaf has a capture or a transcription, ends an entry, or restarts the numbering.",
       code: "leaf_in_use",
@@ -49,7 +49,7 @@ fn fold(curator: Curator, edit tx: Tx, leaf: Id<Leaves>, wanted: Fold) {
     fail leaves.not_merged()
   }
 
-  numbering = json.AsText(joined_numbering(double.numbering.value, kept.numbering.value))
+  numbering = json.AsText(joined_numbering(double.numbering, kept.numbering))
   tx.execute("update {volume.leaves()} set numbering = {numbering} where id = {kept.id}")
   move_transcriptions(edit tx, volume, double.id, kept.id)
   move_captures(edit tx, volume, double.id, kept.id)

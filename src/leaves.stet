@@ -11,6 +11,7 @@ import server/verbs { Verbs }
 import ./access { Bearer, Curator, Leaves, Locked, Sessions, Viewer, Volumes }
 import ./labels { Numbering }
 import ./pages
+import ./sessions
 
 pub fn add_routes(edit router: http.Router<Bearer>) {
   router.query("GET /volumes/:volume/leaves", list_leaves)
@@ -20,25 +21,29 @@ pub fn add_routes(edit router: http.Router<Bearer>) {
 
 const max_leaves = 5_000
 
-pub data Stored {
+data Stored is Row {
+  id: Id<Leaves>,
+  place: Int,
+  numbering: json.AsText<Numbering>,
+  found_in: Id<Sessions>?,
+}
+
+pub data Placed {
   id: Id<Leaves>,
   place: Int,  // It only sorts the leaves, and may have gaps.
-  numbering: json.AsText<Numbering>,
+  numbering: Numbering,
   awaits_session: Id<Sessions>?,  // The leaf isn't in the book until this session is merged.
 }
 
-pub Stored is Row
-
-fn stored(volume: Id<Volumes>) -> sql.Rows<Stored> {
-  """
-    select leaf.id, leaf.place, leaf.numbering, session.id as awaits_session
-    from {access.leaves(volume)}
-    left join {access.sessions(volume)} on session.id = leaf.found_in and session.state = 'open'
-    """
+fn Stored.placed(self, merged: Set<Id<Sessions>>) -> Placed {
+  awaits_session = if @found_in is some(finder) and merged.has(finder) { none } else { @found_in }
+  Placed { id: @id, place: @place, numbering: @numbering.value, awaits_session }
 }
 
-pub fn find(edit tx: Tx, volume: Id<Volumes>, id: Id<Leaves>) -> Stored {
-  tx.find<Stored>(stored(volume), id) else fail error.not_found("This volume has no such leaf.")
+pub fn find(edit tx: Tx, volume: Id<Volumes>, id: Id<Leaves>) -> Placed {
+  found = tx.find<Stored>(access.leaves(volume), id)
+    else fail error.not_found("This volume has no such leaf.")
+  found.placed(sessions.merged_ids(edit tx, volume))
 }
 
 pub fn not_merged() -> error.Error {
@@ -46,8 +51,10 @@ pub fn not_merged() -> error.Error {
 }
 
 pub fn in_order(edit tx: Tx, volume: Id<Volumes>) -> List<pages.Leaf> {
-  tx.all<Stored>("select * from {stored(volume)} leaf order by place").map(leaf => {
-    pages.Leaf { id: leaf.id, numbering: leaf.numbering.value, awaits_session: leaf.awaits_session }
+  merged = sessions.merged_ids(edit tx, volume)
+  tx.all<Stored>("select * from {access.leaves(volume)} order by place").map(found => {
+    leaf = found.placed(merged)
+    pages.Leaf { id: leaf.id, numbering: leaf.numbering, awaits_session: leaf.awaits_session }
   })
 }
 

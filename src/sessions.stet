@@ -8,7 +8,7 @@ import server/owned
 import server/row
 import server/row_ids { Id }
 import server/verbs { Verbs }
-import ./access { Bearer, Curator, Locked, Operator, Sessions, Viewer }
+import ./access { Bearer, Curator, Locked, Operator, Sessions, Viewer, Volumes }
 import ./leaves
 import ./volumes { Title }
 
@@ -35,6 +35,12 @@ fn open_session(operator: Operator, edit tx: Tx, new: NewSession) -> Created<Ses
     values ({operator.volume.id}, {new.name}) returning *
     """)
   Created(row.required(opened))
+}
+
+// Use this in place of a join. Postgres takes a new volume to have one row in each table, and would
+// compare every leaf or capture with every session.
+pub fn merged_ids(edit tx: Tx, volume: Id<Volumes>) -> Set<Id<Sessions>> {
+  Set.of(tx.all<Id<Sessions>>("select id from {access.sessions(volume)} where state = 'merged'"))
 }
 
 pub fn check_open(edit tx: Tx, volume: Locked, id: Id<Sessions>) {

@@ -17,8 +17,6 @@ pub data Shot {
   is_merged: Bool,
 }
 
-pub Shot is Row
-
 pub fn Shot.is_usable(self) -> Bool { @verdict is :accepted and @is_merged }
 
 // Chooses among one side's shots: the pinned one, or else the latest.
