@@ -4,6 +4,7 @@ import tasks
 import server/access_test { Customer }
 import server/request_search
 import server/scenarios { anonymous, fill_in_path, served_routes, wait }
+import server/test_db
 import ./museum { Desk, admin, hire, with_server }
 
 with scenarios
@@ -133,12 +134,42 @@ fn set_up_team(name: Str) -> Customer {
   _ = desk.add_entry(name, (leaf, :front), (added.int_at("leaves.1"), :back))
   _ = desk.fold(added.int_at("leaves.2"), into: leaf)
   _ = desk.remove(added.int_at("leaves.3"))
+  _ = curator.post("/volumes", json.object().put("title", name).finish())
+  for list in ["/volumes", "{desk.path}/sessions", "{desk.path}/captures"] {
+    next = curator.get("{list}?limit=1").text_at("next")
+    expect curator.get("{list}?after={next}").json_at("items.0")
+      == curator.get(list).json_at("items.1")
+  }
+
   Customer { people: [desk.curator, desk.operator, desk.reviewer] }
 }
 
-test "no route shows anything to someone who isn't signed in" {
+// Says what each role may never change, by any route.
+fn set_up_roles(name: Str) -> Customer {
+  team = set_up_team(name)
+  (curator, operator, reviewer) = (team.people[0], team.people[1], team.people[2])
+  Customer {
+    people: team.people,
+    staff: [admin()],
+    staff_only: ["/accounts/*"],
+    never_changes: [
+      (team.people, "select account::text from account"),
+      ([curator, operator], "select id, verdict, reason from capture where verdict <> 'pending'"),
+      ([curator, reviewer], "select id, session, image from capture"),
+      ([operator], "select id from capture where is_pinned"),
+      ([operator], "select id, numbering from leaf where found_in is null"),
+      ([reviewer], "select leaf::text from leaf"),
+      ([operator, reviewer], "select * from volume"),
+      ([operator, reviewer], "select id from session where state = 'merged'"),
+      ([operator, reviewer], "select * from transcription"),
+      ([operator, reviewer], "select * from entry"),
+    ],
+  }
+}
+
+test "no route shows anything to someone who isn't signed in, or lets a role do another's job" {
   set_time_limit(5m)
-  access_test.run(with_server, set_up_team, [:shared("/volumes/*"), :untested("/accounts/*")])
+  access_test.run(with_server, set_up_roles, [:shared("/volumes/*")], read_rows: test_db.rows)
 }
 
 // A search takes about half a minute, so this allows fewer seeds than the library's 128.
