@@ -64,8 +64,8 @@ The rest are under `/volumes/:volume`.
 - A **page** has a `position`, `side`, `label`, `status`, `capture` and `transcription`. Of its side's accepted captures in merged sessions, it shows the pinned one, or else the one registered last. Its status is `never_shot`, `all_rejected`, `awaiting_review`, `awaiting_merge` or `ready`.
 - On the shooting list, a side of the book has its page's `position`, `side`, `label` and `status`. A found leaf isn't in the book yet, so each of its sides has a `side`, a `status` and `awaits_session`.
 - Accounts, volumes, sessions and captures are listed as `{items, next}`. Pass `next` as `?after=` for more.
-- To retry a write safely, send an `Idempotency-Key` header. An error is `{error, code?}`.
-- A volume holds up to 5,000 leaves, 50,000 captures, 5,000 contents entries and 32 MB of transcriptions, at up to 100 KB a side.
+- To retry a write safely, send an `Idempotency-Key` header. A request for a token ignores it, and makes a new one each time. An error is `{error, code?}`.
+- A volume holds up to 5,000 leaves, 50,000 captures, 5,000 contents entries and 32 MB of transcriptions, at up to 100 KB a side. Sessions and volumes have no limit.
 
 ## What's proved, and what isn't
 **Proved,** of the functions that turn a volume's rows into the book and the shooting list:
@@ -80,16 +80,17 @@ The rest are under `/volumes/:volume`.
 These proofs start at the rows that were loaded, and stop before the JSON. They don't cover running out of time or memory.
 
 **Proved of the changes:**
-- Only a curator's edit of a transcription or an entry, or a fold, gets that table to write to. So shooting, reviewing, inserting, renumbering and merging can't change either. This trusts that src/access.stet hands those tables out in no other way, and says nothing of what the allowed statements do.
+- Only the routes that edit a transcription or an entry, and a fold, get that table to write to. So shooting, reviewing, inserting, renumbering and merging can't change either. This trusts that src/access.stet hands those tables out in no other way, and says nothing of what the allowed statements do.
 - The numbering that's chosen for a fold loses no restart or plate, and of several new leaves only the first restarts. Storing those is only tested.
 
 **Checked by the database at each commit,** whoever writes:
 - A side has at most one pin and one transcription, and a pinned capture is accepted. A rejection and a merge are final, and no capture is deleted.
 - No entry runs backward, or starts or ends on a leaf that awaits its merge.
 - No leaf is deleted with a capture, a transcription or an entry's end on it.
-- A capture or a transcription only changes leaf if its old leaf is deleted with that, as in a fold, and it keeps its face. A transcription keeps its text too.
-- A fold can't drop an entry, change an end's face or move an end that wasn't on its leaf. It can only drop a transcription if the volume has the same text on the same face of another leaf.
+- A capture or a transcription only changes leaf if its old leaf is deleted with that, as in a fold, and it keeps its face. The statement that moves a transcription keeps its text too.
+- An entry isn't deleted while it ends on a leaf that's being folded. The statement that moves that end keeps both faces, and any end that's on another leaf.
+- A folded leaf's transcription is only dropped if the volume is left with the same text on the same face of another leaf.
 
-**Only tested:** the SQL that loads the rows, and that each change does what was asked. That includes where an insertion puts its leaves and that the others keep their order, which sessions a merge takes, and that a fold's work lands on the leaf that was named. So are the JSON, the spelling of Roman numerals (every one that a book can have), who may call each route, retries, races and quotas.
+**Only tested:** the SQL that loads the rows, and that each change does what was asked. That includes where an insertion puts its leaves and that the others keep their order, which sessions a merge takes, that a fold's work lands on the leaf that was named, and that a fold overwrites no text and leaves other entries alone. So are the JSON, the spelling of Roman numerals (every one that a book can have), who may call each route, that a revoked token's writes are refused, retries, races and quotas.
 
-src/model.tests makes every kind of change to a volume at random. After each, it compares the book and the shooting list with a plain model's, and checks that a second volume's rows are as they were. test/largest.py runs a volume that's at every limit.
+src/model.tests makes every kind of change to a volume at random. After each, it compares the book and the shooting list with a plain model's, and checks that a second volume's rows are as they were. test/largest.py times the requests about a volume that's at every limit.
