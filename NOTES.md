@@ -1,13 +1,7 @@
 # Notes
 
 ## Open questions
-- **What does merging sessions mean?** Here a session is a batch of work on one volume. Its captures, and any leaves that it found, stay out of the book until a curator merges it.
-- **Can a capture be preferred before it's reviewed?** The spec only rules out rejected ones. Here it has to be accepted.
-- **Does the service hold the pictures?** Here it doesn't. A capture names its image, by a path or a URL that's never opened.
-- **Does a found leaf "still need shooting" before its session is merged?** Here it's on the shooting list, so that rule 6 has no exception and an abandoned session can't hide a leaf. It has no position yet, so its sides have a list of their own, `found`.
-- **Should a save be refused if someone else has saved since?** Here the later save of a transcription or an entry wins, and the earlier text is gone. The alternative is a version that each save has to name.
-- **Should a curator be able to discard a session?** Here no session or capture is ever deleted. So a leaf that was found and shot by mistake stays on the shooting list until it's folded, and a runaway import can use up a volume's 50,000 captures for good.
-- **Should `/healthz` fail while the database is down?** Here it answers 200, since it only says that the server is up.
+None.
 
 ## Rules that must always hold
 1. Every leaf has exactly one front and one back, so a missing shot never shifts later pages.
@@ -16,11 +10,22 @@
 4. A chapter starts and ends on the sides that I chose, and never runs backward.
 5. Page labels follow the order of the leaves, with no number skipped or repeated unless I restart the numbering.
 6. A side with no usable shot is always on the shooting list.
+7. A shift moves every capture in its range by the same number of sides, and moves no other. Shifting straight back puts each on its old side.
+8. A fold and a shift are the only ways for a capture to change side.
+9. No run, shift or acceptance changes a label, a transcription or a chapter.
+10. The preview is exactly the book that I'd get by accepting the session's pending captures and merging it.
 
 ## Other rules
-- A merge takes all of its sessions or none, and can't be undone. A merged session takes no more captures or leaves, but its captures can still be reviewed.
+- A session is a batch of work on one volume. Its captures, and any leaves that it found, stay out of the book until a curator merges it.
+- A capture has to be accepted before it can be preferred.
+- The service holds no pictures. A capture names its image, by a path or a URL that's never opened.
+- A found leaf is on the shooting list before its session is merged. It has no position yet, so its sides have a list of their own, `found`.
+- The later save of a transcription or an entry wins, and the earlier text is gone.
+- No session or capture is ever deleted. So a leaf that was found and shot by mistake stays on the shooting list until it's folded, and every capture counts toward its volume's 50,000 for good.
+- `/healthz` only says that the server is up, so it answers 200 while the database is down.
+- A merge takes all of its sessions or none, and can't be undone. A merged session takes no more captures or leaves, but its captures can still be reviewed and shifted.
 - Until its session is merged, a found leaf isn't in the book. Only that session can shoot it, and no chapter can start or end on it.
-- A rejection is final, and removes the capture's pin. To undo one, or to mend a capture on the wrong side, register the image again. Rejecting a capture again replaces its reason.
+- A rejection is final, and removes the capture's pin. To undo one, register the image again. Rejecting a capture again replaces its reason.
 - One image may be registered more than once, as for a photograph of two facing pages.
 - A restart stays with its leaf, so a leaf inserted just before it continues the earlier numbering. Of several leaves inserted together, only the first restarts.
 - Contents entries may nest and overlap. A leaf inserted between two chapters belongs to neither until a curator extends one.
@@ -28,4 +33,7 @@
 - To move a leaf, insert a new one at the right place, and fold the old one into it.
 - A fold is refused if a face has two different transcriptions, if the leaves' numberings differ and neither just continues, or if a chapter would run backward. Where both leaves have a pin, the kept leaf's stands.
 - A leaf can only be folded into one that's in the book, or that awaits the same session.
+- A run's `first` has to be one of the session's sides, even if its first item is null. A run that's both off the book and over the quota gets `off_the_book`.
+- A range with an end that isn't the session's gets 404, even if it also runs backward.
+- A shift counts the session's sides as they are now, including leaves that were added since the captures were registered. Shifting back doesn't restore a pin that was lost.
 - Once a token is revoked or replaced, a write that it had begun to send, or that was waiting its turn, gets 401. Only one that the database is already carrying out can finish.
