@@ -107,11 +107,15 @@ pub Viewer is verbs.Caller<Bearer> {
 // tables, so changes to one volume take turns.
 pub check Locked { pub readonly id: Id<Volumes> }
 
+fn lock(volume: Id<Volumes>, bearer: Bearer, edit tx: Tx) -> Locked {
+  id = tx.one<Id<Volumes>>("select id from {Volumes.rows()} where id = {volume} for update")
+  check_token(bearer, edit tx)
+  Locked { id: error.found(id) }
+}
+
 fn lock_for(job: Role, caller: SignedIn<Bearer>, given: InVolume, edit tx: Tx) -> Locked {
   check_role(caller, job)
-  id = tx.one<Id<Volumes>>("select id from {Volumes.rows()} where id = {given.volume} for update")
-  check_token(caller.id, edit tx)
-  Locked { id: error.found(id) }
+  lock(given.volume, caller.id, edit tx)
 }
 
 pub check Curator { pub readonly volume: Locked }
@@ -131,6 +135,22 @@ pub Operator is verbs.Caller<Bearer> {
     Operator { volume: lock_for(:operator, by, given, edit tx) }
   }
 }
+
+// An operator on a route that takes a large body. The library also runs `admit` before it reads
+// one of those, in a transaction that can't lock. So the handler takes the lock.
+pub check BulkOperator { bearer: Bearer, volume: Id<Volumes> }
+
+pub BulkOperator is verbs.Caller<Bearer> {
+  checks = ["operator"]
+  fn admit(take by: SignedIn<Bearer>, given: InVolume, edit tx: Tx) -> BulkOperator {
+    check_role(by, :operator)
+    check_token(by.id, edit tx)
+    found = error.found(tx.find<VolumeRow>(volumes(), given.volume))
+    BulkOperator { bearer: by.id, volume: found.id }
+  }
+}
+
+pub fn BulkOperator.lock_volume(self, edit tx: Tx) -> Locked { lock(@volume, @bearer, edit tx) }
 
 pub check Reviewer { pub readonly volume: Locked }
 

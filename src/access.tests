@@ -14,6 +14,7 @@ const writes: List<(Role, Text, Text)> = [
   (:operator, "POST", "/sessions"),
   (:operator, "POST", "/sessions/9/leaves"),
   (:operator, "POST", "/sessions/9/captures"),
+  (:operator, "POST", "/sessions/9/runs"),
   (:reviewer, "POST", "/captures/9/accept"),
   (:reviewer, "POST", "/captures/9/reject"),
   (:reviewer, "PUT", "/captures/9/pin"),
@@ -75,6 +76,8 @@ test "no write reaches a row through another volume's path" {
       desk.find_leaf(theirs, `{}`),
       desk.shoot(theirs, 3, :front),
       desk.shoot(ours, 1, :front),
+      desk.run(theirs, (3, :front), ["p"]),
+      desk.run(ours, (1, :front), ["p"]),
       desk.merge([ours, theirs]),
       desk.accept(1),
       desk.reject(1),
@@ -126,6 +129,7 @@ fn set_up_team(name: Str) -> Customer {
   _ = desk.pin(capture)
   _ = desk.find_leaf(open, `{}`)
   _ = desk.reject(desk.shoot(open, leaf, :back).int_at("id"))
+  _ = desk.run(open, (leaf, :front), [name, none, name])
   _ = desk.transcribe(leaf, :front, name)
   _ = desk.get("/leaves/{leaf}/front/transcription")
   _ = desk.transcribe(leaf, :back, name)

@@ -9,7 +9,7 @@ import server/owned
 import server/row
 import server/row_ids { Id }
 import server/verbs { Verbs }
-import ./access { Bearer, Captures, Leaves, Operator, Reviewer, Sessions, Viewer, Volumes }
+import ./access { Bearer, Captures, Leaves, Locked, Operator, Reviewer, Sessions, Viewer, Volumes }
 import ./leaves
 import ./sessions
 import ./shots { Shot, Verdict }
@@ -80,8 +80,22 @@ fn list_captures(
   tx.page<Capture>(rows, "id", paging.page())
 }
 
-type Image = Text where 1 <= it.size <= 1_000
+pub type Image = Text where 1 <= it.size <= 1_000
 data NewCapture is Json { side: Side, image: Image }
+
+pub fn check_can_shoot(edit tx: Tx, volume: Locked, session: Id<Sessions>, side: Side) {
+  sessions.check_open(edit tx, volume, session)
+  if leaves.find(edit tx, volume.id, side.leaf).awaits_session is some(finder)
+      and finder != session {
+    fail leaves.not_merged()
+  }
+}
+
+fn check_room(edit tx: Tx, volume: Locked, count: Size) {
+  if row.required(tx.one<Int>("select count(*) from {volume.captures()}")) > max_captures - count {
+    fail error.conflict("A volume has at most {max_captures} captures.", code: "volume_full")
+  }
+}
 
 fn register(
   operator: Operator,
@@ -90,21 +104,29 @@ fn register(
   new: NewCapture,
 ) -> Created<Capture> {
   volume = operator.volume
-  sessions.check_open(edit tx, volume, session)
-  if leaves.find(edit tx, volume.id, new.side.leaf).awaits_session is some(finder)
-      and finder != session {
-    fail leaves.not_merged()
-  }
-
-  if row.required(tx.one<Int>("select count(*) from {volume.captures()}")) >= max_captures {
-    fail error.conflict("A volume has at most {max_captures} captures.", code: "volume_full")
-  }
-
+  check_can_shoot(edit tx, volume, session, new.side)
+  check_room(edit tx, volume, 1)
   added = tx.execute_one<Capture>("""
     insert into {volume.captures()} (volume_id, session, leaf, face, image)
     values ({volume.id}, {session}, {new.side.leaf}, {new.side.face}, {new.image}) returning *
     """)
   Created(row.required(added))
+}
+
+data NewRow is Row { volume_id: Id<Volumes>, session: Id<Sessions>, side: Side, image: Text }
+
+// Returns their ids, in order. The caller checks that the session can shoot these sides.
+pub fn register_all(
+  edit tx: Tx,
+  volume: Locked,
+  session: Id<Sessions>,
+  placed: [(Side, Image)],
+) -> List<Id<Captures>> {
+  check_room(edit tx, volume, placed.size)
+  rows = volume.captures()
+  added = placed.map(((side, image)) => NewRow { volume_id: volume.id, session, side, image })
+  _ = tx.insert_all(rows, added)
+  tx.all<Id<Captures>>("select id from {rows} order by id desc limit {added.size}").reversed()
 }
 
 fn accept(reviewer: Reviewer, edit tx: Tx, capture: Id<Captures>) {

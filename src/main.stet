@@ -16,6 +16,7 @@ import ./contents
 import ./corrections
 import ./database
 import ./leaves
+import ./runs
 import ./sessions
 import ./transcriptions
 import ./volumes
@@ -42,6 +43,7 @@ fn add_photography_routes(edit router: http.Router<Bearer>) {
   leaves.add_routes(edit router)
   sessions.add_routes(edit router)
   captures.add_routes(edit router)
+  runs.add_routes(edit router)
 }
 
 fn add_routes(edit router: http.Router<Bearer>) {

@@ -93,6 +93,26 @@ fn Model.is_spare(self, sheet: Sheet) -> Bool {
     and @chapters.all(chapter => chapter.first.0 != sheet.id and chapter.last.0 != sheet.id)
 }
 
+fn Model.can_shoot(self, session: Int, sheet: Sheet) -> Bool {
+  @is_bound(sheet) or sheet.found_in == session
+}
+
+// Turns a session's pages one at a time, from a face of the sheet at some index. Returns none if
+// they run out.
+fn Model.turn(self, session: Int, from: (Int, Face), count: Int) -> (Int, Face)? {
+  var at = from.0, face = from.1
+  for _ in 0..count.abs() {
+    if (face is :back) == (count > 0) {
+      at += count.sign()
+      while not @can_shoot(session, try @sheets.get(at)) { at += count.sign() }
+    }
+
+    face = if face is :front { :back } else { :front }
+  }
+
+  (at, face)
+}
+
 // Returns none if the fold should be refused.
 fn Model.folded(self, from: Int, into: Int) -> Model? {
   (double, kept) = (@sheets[from], @sheets[into])
@@ -130,6 +150,7 @@ type Step =
   | fold
   | merge
   | shoot
+  | run
   | accept
   | reject
   | pin
@@ -190,7 +211,7 @@ fn Model.take_step(edit self, desk: Desk, step: Step, edit rng: random.Rng) -> B
     :shoot => {
       session = @open[rng.below(@open.size)]
       reply = desk.shoot(session, sheet.id, face)
-      is_done = expect_done_if(@is_bound(sheet) or sheet.found_in == session, reply, 201)
+      is_done = expect_done_if(@can_shoot(session, sheet), reply, 201)
       if is_done {
         image = "{session}/{sheet.id}-{face.name}.tif"
         @sheets[at].surfaces[Int(face)].photos.push(Photo {
@@ -202,6 +223,7 @@ fn Model.take_step(edit self, desk: Desk, step: Step, edit rng: random.Rng) -> B
 
       is_done
     }
+    :run => @run(desk, (at, face), edit rng)
     :accept | :reject | :pin | :unpin => @review(desk, step, edit rng)
     :transcribe => {
       text = "text{rng.below(3)}"
@@ -253,6 +275,31 @@ fn Model.merge(edit self, desk: Desk, edit rng: random.Rng) -> Bool {
   @merged.extend(chosen)
   for i in 0..chosen.size { @open[i] = desk.open() }
   expect_done_if(true, desk.merge(chosen))
+}
+
+fn Model.run(edit self, desk: Desk, first: (Int, Face), edit rng: random.Rng) -> Bool {
+  (session, step) = (@open[rng.below(@open.size)], [1, -1, 2, -2][rng.below(4)])
+  var images = List<Text?>(), landings = List<((Int, Face)?, Text)>()
+  for _ in 0..1 + rng.below(3) {
+    if rng.below(4) == 0 { images.push(none) }
+    image = "run{rng.below(100)}.tif"
+    landings.push((@turn(session, first, step * images.size), image))
+    images.push(image)
+  }
+
+  if rng.below(4) == 0 { images.push(none) }
+  reply = desk.run(session, (@sheets[first.0].id, first.1), images, step)
+  if not @can_shoot(session, @sheets[first.0]) { return expect_done_if(false, reply) }
+  if landings.any(((side, _)) => side is none) { return expect_done_if(false, reply) }
+
+  expect reply.int_at("captures.size") == landings.size
+  for i, (side, image) in landings {
+    (at, face) = side else panic("each is on the book")
+    id = reply.int_at("captures.{i}")
+    @sheets[at].surfaces[Int(face)].photos.push(Photo { id, session, image })
+  }
+
+  expect_done_if(true, reply, 201)
 }
 
 fn Model.review(edit self, desk: Desk, step: Step, edit rng: random.Rng) -> Bool {
@@ -401,7 +448,7 @@ test "the book agrees with a plain model after every step, and another volume st
     untouched = museum.first_volume_rows()
 
     desk = Desk(leaves: 0)
-    carried_out = work_on(desk, 400, edit rng, model => {
+    carried_out = work_on(desk, 600, edit rng, model => {
       model.compare(desk)
       expect museum.first_volume_rows() == untouched
     })

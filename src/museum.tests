@@ -113,6 +113,19 @@ pub fn Desk.shoot(self, session: Int, leaf: Int, face: Face) -> Reply {
   @operator.post("{@path}/sessions/{session}/captures", body.finish())
 }
 
+data Run is json.Json { first: Side, images: List<Text?>, step: Int? }
+
+pub fn Desk.run(
+  self,
+  session: Int,
+  first: (Int, Face),
+  images: [Text?],
+  step: Int? = none,
+) -> Reply {
+  body = json.encode(Run { first: side(first.0, first.1), images, step })
+  @operator.post("{@path}/sessions/{session}/runs", body)
+}
+
 pub fn Desk.accept(self, capture: Int) -> Reply {
   @reviewer.post("{@path}/captures/{capture}/accept", "")
 }
