@@ -15,6 +15,7 @@ const writes: List<(Role, Text, Text)> = [
   (:operator, "POST", "/sessions/9/leaves"),
   (:operator, "POST", "/sessions/9/captures"),
   (:operator, "POST", "/sessions/9/runs"),
+  (:reviewer, "POST", "/sessions/9/accept"),
   (:reviewer, "POST", "/captures/9/accept"),
   (:reviewer, "POST", "/captures/9/reject"),
   (:reviewer, "PUT", "/captures/9/pin"),
@@ -80,6 +81,7 @@ test "no write reaches a row through another volume's path" {
       desk.run(ours, (1, :front), ["p"]),
       desk.merge([ours, theirs]),
       desk.accept(1),
+      desk.accept_range(1, 1, 1),
       desk.reject(1),
       desk.pin(1),
       desk.unpin(1),
@@ -129,7 +131,9 @@ fn set_up_team(name: Str) -> Customer {
   _ = desk.pin(capture)
   _ = desk.find_leaf(open, `{}`)
   _ = desk.reject(desk.shoot(open, leaf, :back).int_at("id"))
-  _ = desk.run(open, (leaf, :front), [name, none, name])
+  run = desk.run(open, (leaf, :front), [name, none, name, name])
+  (from, to) = (run.int_at("captures.0"), run.int_at("captures.1"))
+  _ = desk.accept_range(open, from, to)
   _ = desk.transcribe(leaf, :front, name)
   _ = desk.get("/leaves/{leaf}/front/transcription")
   _ = desk.transcribe(leaf, :back, name)

@@ -16,6 +16,7 @@ type Count = continues | unnumbered | restarts(Text, Int)
 data Photo { id: Int, session: Int, image: Text, review: Review = :pending }
 data Surface { photos: List<Photo> = [], pin: Int? = none, text: Text? = none }
 data Sheet { id: Int, found_in: Int?, count: Count, surfaces: [Surface; 2] }
+data Range { session: Int, from: Int, to: Int }
 data Chapter { id: Int, title: Text, first: (Int, Face), last: (Int, Face) }
 
 data Model {
@@ -113,6 +114,29 @@ fn Model.turn(self, session: Int, from: (Int, Face), count: Int) -> (Int, Face)?
   (at, face)
 }
 
+fn Range.has(self, photo: Photo) -> Bool { photo.session == @session and @from <= photo.id <= @to }
+
+fn Model.photos(self) -> List<Photo> {
+  @sheets.flat_map(sheet => sheet.surfaces.flat_map(surface => surface.photos))
+}
+
+// Returns how many were pending.
+fn Model.accept_all(edit self, range: Range) -> Int {
+  var count = 0
+  for edit sheet in @sheets {
+    for edit surface in sheet.surfaces {
+      for edit photo in surface.photos {
+        if range.has(photo) and photo.review is :pending {
+          photo.review = :accepted
+          count += 1
+        }
+      }
+    }
+  }
+
+  count
+}
+
 // Returns none if the fold should be refused.
 fn Model.folded(self, from: Int, into: Int) -> Model? {
   (double, kept) = (@sheets[from], @sheets[into])
@@ -152,6 +176,7 @@ type Step =
   | shoot
   | run
   | accept
+  | accept_range
   | reject
   | pin
   | unpin
@@ -225,6 +250,7 @@ fn Model.take_step(edit self, desk: Desk, step: Step, edit rng: random.Rng) -> B
     }
     :run => @run(desk, (at, face), edit rng)
     :accept | :reject | :pin | :unpin => @review(desk, step, edit rng)
+    :accept_range => @accept_range(desk, edit rng)
     :transcribe => {
       text = "text{rng.below(3)}"
       @sheets[at].surfaces[Int(face)].text = text
@@ -300,6 +326,22 @@ fn Model.run(edit self, desk: Desk, first: (Int, Face), edit rng: random.Rng) ->
   }
 
   expect_done_if(true, reply, 201)
+}
+
+fn Model.any_range(self, edit rng: random.Rng) -> Range? {
+  photos = @photos()
+  one = try rng.choice(photos)
+  own = photos.filter(photo => photo.session == one.session)
+  other = try rng.choice(own)
+  Range { session: one.session, from: min(one.id, other.id), to: max(one.id, other.id) }
+}
+
+fn Model.accept_range(edit self, desk: Desk, edit rng: random.Rng) -> Bool {
+  range = @any_range(edit rng) else return false
+  reply = desk.accept_range(range.session, range.from, range.to)
+  count = @accept_all(range)
+  expect reply.int_at("accepted") == count
+  count > 0
 }
 
 fn Model.review(edit self, desk: Desk, step: Step, edit rng: random.Rng) -> Bool {

@@ -130,6 +130,11 @@ pub fn Desk.accept(self, capture: Int) -> Reply {
   @reviewer.post("{@path}/captures/{capture}/accept", "")
 }
 
+pub fn Desk.accept_range(self, session: Int, from: Int, to: Int) -> Reply {
+  body = json.object().put("from", from).put("to", to).finish()
+  @reviewer.post("{@path}/sessions/{session}/accept", body)
+}
+
 pub fn Desk.reject(self, capture: Int) -> Reply {
   @reviewer.post("{@path}/captures/{capture}/reject", `{"reason":"blurred"}`)
 }

@@ -1,11 +1,12 @@
 // Works on many of a session's captures at once, in the order that the camera gave them.
 import error
 import json { Json }
+import sql
 import server/db { Tx }
 import server/http { Created }
 import server/row_ids { Id }
 import server/verbs { Verbs }
-import ./access { Bearer, BulkOperator, Captures, Sessions }
+import ./access { Bearer, BulkOperator, Captures, Locked, Reviewer, Sessions }
 import ./alignment { Step }
 import ./captures { Image }
 import ./leaves
@@ -17,6 +18,8 @@ pub fn add_routes(edit router: http.Router<Bearer>) {
   router.with(http.Options { max_body: 64 << 20, cpu: 10s }, group => {
     group.change("POST /volumes/:volume/sessions/:session/runs", register)
   })
+
+  router.change("POST /volumes/:volume/sessions/:session/accept", accept)
 }
 
 fn off_the_book() -> error.Error {
@@ -45,4 +48,36 @@ fn register(
   start = sides.find(run.first) else panic("a session can only shoot its own sides")
   placed = alignment.place_run(sides, start, run.step, run.images) catch _ { fail off_the_book() }
   Created(Registered { captures: captures.register_all(edit tx, volume, session, placed) })
+}
+
+// One session's captures, from the one to the other. Ids rise in the order of registration.
+data Range is Json { from: Id<Captures>, to: Id<Captures> }
+
+fn Range.rows(
+  self,
+  edit tx: Tx,
+  volume: Locked,
+  session: Id<Sessions>,
+) -> sql.Writable<Captures, sql.Everyone> {
+  own = volume.captures().where("session = {session}")
+  for end in [@from, @to] {
+    if tx.one<Int>("select id from {own} where id = {end}") is none {
+      fail error.not_found("This session has no such capture.")
+    }
+  }
+
+  if @from.value > @to.value {
+    fail error.bad_request("A range can't end before it starts.")
+  }
+
+  own.where("id between {@from} and {@to}")
+}
+
+data Accepted is Json { accepted: Int }
+
+fn accept(reviewer: Reviewer, edit tx: Tx, session: Id<Sessions>, range: Range) -> Accepted {
+  rows = range.rows(edit tx, reviewer.volume, session)
+  accepted =
+    tx.execute_and_count("update {rows} set verdict = 'accepted' where verdict = 'pending'")
+  Accepted { accepted }
 }
