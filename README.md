@@ -43,6 +43,7 @@ The rest are under `/volumes/:volume`.
 | `GET /shooting-list` | anyone | The book's sides `to_shoot`, those `waiting` for a review or a merge, and the sides of `found` leaves |
 | `GET /leaves` | anyone | Every leaf in order, including any that await a merge |
 | `GET /sessions` | anyone | Each is `open` or `merged` |
+| `GET /sessions/:session/preview` | anyone | The book as it would be with that session's pending captures accepted, and the session merged |
 | `GET /captures` | anyone | Filter by `?session=`, `leaf=`, `face=` or `verdict=` |
 | `GET /leaves/:leaf/:face/transcription` | anyone | `{text}` |
 | `POST /sessions` | operator | `{name}` |

@@ -5,22 +5,24 @@ import server/db { Tx }
 import server/http
 import server/row_ids { Id }
 import server/verbs { Verbs }
-import ./access { Bearer, Viewer, Volumes }
+import ./access { Bearer, Sessions, Viewer, Volumes }
 import ./captures
 import ./contents
 import ./leaves
 import ./pages { Leaf, Page, max_rows }
 import ./ranges { Entry, Located }
 import ./shooting { ShootingList }
-import ./shots { Shot }
+import ./shots { Shot, Verdict }
 import ./sides { Side }
 import ./transcriptions
+import ./sessions
 
 pub fn add_routes(edit router: http.Router<Bearer>) {
   // These read a whole volume. test/largest.py tries the largest that the quotas allow.
   router.with(http.Options { cpu: 10s, memory: 2 << 30 }, group => {
     group.query("GET /volumes/:volume", show_book)
     group.query("GET /volumes/:volume/shooting-list", show_shooting_list)
+    group.query("GET /volumes/:volume/sessions/:session/preview", show_preview)
   })
 }
 
@@ -29,6 +31,34 @@ data Book is Json { id: Id<Volumes>, title: Text, pages: List<Page>, contents: L
 fn show_book(viewer: Viewer, edit tx: Tx) -> Book {
   volume = viewer.volume
   (all_leaves, taken) = (leaves.in_order(edit tx, volume), captures.all_shots(edit tx, volume))
+  book_of(viewer, edit tx, all_leaves, taken)
+}
+
+fn show_preview(viewer: Viewer, edit tx: Tx, session: Id<Sessions>) -> Book {
+  volume = viewer.volume
+  _ = sessions.find(edit tx, volume, session)
+  all_leaves = leaves_once_merged(session, leaves.in_order(edit tx, volume))
+  taken = shots_once_merged(session, captures.all_shots(edit tx, volume))
+  book_of(viewer, edit tx, all_leaves, taken)
+}
+
+fn leaves_once_merged(session: Id<Sessions>, all_leaves: [Leaf]) -> List<Leaf> {
+  all_leaves.map(leaf => {
+    if leaf.awaits_session == session { Leaf { ..leaf, awaits_session: none } } else { leaf }
+  })
+}
+
+// Supposes that the session's pending captures are accepted too.
+fn shots_once_merged(session: Id<Sessions>, taken: [Shot]) -> List<Shot> {
+  taken.map(shot => {
+    if shot.session != session { return shot }
+    verdict: Verdict = if shot.verdict is :pending { :accepted } else { shot.verdict }
+    Shot { ..shot, verdict, is_merged: true }
+  })
+}
+
+fn book_of(viewer: Viewer, edit tx: Tx, all_leaves: [Leaf], taken: [Shot]) -> Book {
+  volume = viewer.volume
   (texts, entries) =
     (transcriptions.by_side(edit tx, volume), contents.all_entries(edit tx, volume))
   (laid_out, located) = bind(all_leaves, taken, texts, entries) catch e {

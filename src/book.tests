@@ -107,3 +107,46 @@ test "a found leaf's sides are on the shooting list before its session is merged
     expect desk.get("/shooting-list").json_at("found") == "[]"
   })
 }
+
+test "a preview is the book as it will be once the session is accepted and merged" {
+  with_server(() => {
+    desk = Desk(leaves: 2)
+    _ = desk.run(desk.open(), (1, :front), ["m", "n"])
+    _ = desk.accept_range(1, 1, 2)
+    _ = desk.merge([1])
+    _ = desk.pin(1)
+    _ = desk.transcribe(2, :front, "Rosa")
+    _ = desk.add_entry("Herbs", (1, :back), (2, :front))
+    _ = desk.find_leaf(desk.open(), `{"after":1}`)
+    _ = desk.run(2, (1, :front), ["p", "q", "r", "s"])
+    _ = desk.reject(6)
+
+    stored = museum.first_volume_rows()
+    preview = desk.get("/sessions/2/preview")
+    expect museum.rows(preview, "pages", ["label", "status", "capture.image"]).join(", ")
+      == "1 ready m, 2 ready q, 3 ready r, 4 all_rejected -, 5 never_shot -, 6 never_shot -"
+    expect desk.pages("capture.image") == "m n - -" and museum.first_volume_rows() == stored
+
+    _ = desk.accept_range(2, 3, 6)
+    _ = desk.merge([2])
+    expect desk.get("").body == preview.body
+  })
+}
+
+test "anyone can preview a session of the volume, even a merged one, and sees no other's work" {
+  with_server(() => {
+    (desk, other) = (Desk(leaves: 1), Desk(leaves: 1))
+    (merged, open) = (desk.open(), desk.open())
+    _ = desk.run(merged, (1, :front), ["p"])
+    _ = desk.merge([merged])
+    _ = desk.find_leaf(open, `{}`)
+    _ = desk.run(open, (1, :back), ["q", "r"])
+    expect desk.column("/sessions/{merged}/preview", "pages", "capture.image") == "p -"
+    expect desk.column("/sessions/{open}/preview", "pages", "capture.image") == "- q r -"
+    for reader in [desk.operator, desk.reviewer] {
+      expect reader.get("{desk.path}/sessions/{open}/preview").status() == 200
+    }
+
+    expect other.get("/sessions/{open}/preview").status() == 404
+  })
+}

@@ -51,7 +51,15 @@ data ShotRow is Row {
 
 fn ShotRow.shot(self, merged: Set<Id<Sessions>>) -> Shot {
   is_merged = merged.has(@session)
-  Shot { id: @id, side: @side, image: @image, verdict: @verdict, is_pinned: @is_pinned, is_merged }
+  Shot {
+    id: @id,
+    session: @session,
+    side: @side,
+    image: @image,
+    verdict: @verdict,
+    is_pinned: @is_pinned,
+    is_merged,
+  }
 }
 
 pub fn all_shots(edit tx: Tx, volume: Id<Volumes>) -> List<Shot> {

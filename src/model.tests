@@ -173,6 +173,7 @@ type Step =
   | remove
   | fold
   | merge
+  | preview
   | shoot
   | run
   | accept
@@ -233,6 +234,7 @@ fn Model.take_step(edit self, desk: Desk, step: Step, edit rng: random.Rng) -> B
       expect_done_if(outcome is not none, reply)
     }
     :merge => @merge(desk, edit rng)
+    :preview => @preview(desk, edit rng)
     :shoot => {
       session = @open[rng.below(@open.size)]
       reply = desk.shoot(session, sheet.id, face)
@@ -301,6 +303,16 @@ fn Model.merge(edit self, desk: Desk, edit rng: random.Rng) -> Bool {
   @merged.extend(chosen)
   for i in 0..chosen.size { @open[i] = desk.open() }
   expect_done_if(true, desk.merge(chosen))
+}
+
+fn Model.preview(self, desk: Desk, edit rng: random.Rng) -> Bool {
+  sessions = if rng.below(2) == 0 { @open } else { @merged }
+  session = rng.choice(sessions) else return false
+  var future = copy self
+  _ = future.accept_all(Range { session, from: 0, to: Int.max_value() })
+  future.open.retain(id => id != session)
+  future.compare_book(desk.get("/sessions/{session}/preview"))
+  true
 }
 
 fn Model.run(edit self, desk: Desk, first: (Int, Face), edit rng: random.Rng) -> Bool {
@@ -415,24 +427,41 @@ fn Model.page_row(self, position: Int, labels: [Text]) -> Text {
   "{position} {@bound()[at].id} {face.name} {labels[position - 1]}"
 }
 
-fn Model.compare(self, desk: Desk) {
+fn Model.surfaces(self) -> List<Surface> { @bound().flat_map(sheet => copy sheet.surfaces[..]) }
+
+fn Model.compare_book(self, book: Reply) {
   labels = @labels()
-  var pages = List<Text>(), to_shoot = List<Text>(), waiting = List<Text>()
-  for sheet in @bound() {
-    for surface in sheet.surfaces {
-      status = @status(surface)
-      row = "{@page_row(pages.size + 1, labels)} {status}"
-      capture = if @shown(surface) is some(photo) { "{photo.id} {photo.image}" } else { "- -" }
-      pages.push("{row} {capture} {surface.text else "-"}")
-      if status is "never_shot" | "all_rejected" { to_shoot.push(row) }
-      if status is "awaiting_review" | "awaiting_merge" { waiting.push(row) }
-    }
+  var pages = List<Text>()
+  for at, surface in @surfaces() {
+    capture = if @shown(surface) is some(photo) { "{photo.id} {photo.image}" } else { "- -" }
+    pages.push("{@page_row(at + 1, labels)} {@status(surface)} {capture} {surface.text else "-"}")
   }
 
-  (book, list) = (desk.get(""), desk.get("/shooting-list"))
-  gap_fields = page_fields + ["status"]
-  expect museum.rows(book, "pages", gap_fields + ["capture.id", "capture.image", "transcription"])
-    == pages
+  fields = page_fields + ["status", "capture.id", "capture.image", "transcription"]
+  expect museum.rows(book, "pages", fields) == pages
+
+  ranges = @chapters
+    .map(chapter => (@range(chapter) else panic("the model keeps these"), chapter))
+    .sorted_by(((range, chapter)) => (range.0, -range.1, chapter.id))
+  ends = ["first", "last"].flat_map(end => page_fields.map(field => "{end}.{field}"))
+  expect museum.rows(book, "contents", ["id", "title"] + ends) == ranges.map(((range, chapter)) => {
+    "{chapter.id} {chapter.title} {@page_row(range.0, labels)} {@page_row(range.1, labels)}"
+  })
+}
+
+fn Model.compare(self, desk: Desk) {
+  @compare_book(desk.get(""))
+
+  labels = @labels()
+  var to_shoot = List<Text>(), waiting = List<Text>()
+  for at, surface in @surfaces() {
+    status = @status(surface)
+    row = "{@page_row(at + 1, labels)} {status}"
+    if status is "never_shot" | "all_rejected" { to_shoot.push(row) }
+    if status is "awaiting_review" | "awaiting_merge" { waiting.push(row) }
+  }
+
+  (list, gap_fields) = (desk.get("/shooting-list"), page_fields + ["status"])
   expect museum.rows(list, "to_shoot", gap_fields) == to_shoot
   expect museum.rows(list, "waiting", gap_fields) == waiting
 
@@ -444,14 +473,6 @@ fn Model.compare(self, desk: Desk) {
   }
 
   expect museum.rows(list, "found", ["side.leaf", "side.face", "status", "awaits_session"]) == found
-
-  ranges = @chapters
-    .map(chapter => (@range(chapter) else panic("the model keeps these"), chapter))
-    .sorted_by(((range, chapter)) => (range.0, -range.1, chapter.id))
-  ends = ["first", "last"].flat_map(end => page_fields.map(field => "{end}.{field}"))
-  expect museum.rows(book, "contents", ["id", "title"] + ends) == ranges.map(((range, chapter)) => {
-    "{chapter.id} {chapter.title} {@page_row(range.0, labels)} {@page_row(range.1, labels)}"
-  })
 
   expect museum.rows(desk.get("/leaves"), "items", ["id", "awaits_session"])
     == @sheets.map(sheet => {

@@ -19,10 +19,10 @@ pub fn add_routes(edit router: http.Router<Bearer>) {
   router.change("POST /volumes/:volume/merge", merge)
 }
 
-type State = open | merged
+pub type State = open | merged
 State is Row
 
-data Session is Json, Row { id: Id<Sessions>, name: Text, state: State }
+pub data Session is Json, Row { id: Id<Sessions>, name: Text, state: State }
 data NewSession is Json { name: Title }
 
 fn list_sessions(viewer: Viewer, edit tx: Tx, paging: owned.Wanted<100>) -> Page<Session> {
@@ -43,10 +43,13 @@ pub fn merged_ids(edit tx: Tx, volume: Id<Volumes>) -> Set<Id<Sessions>> {
   Set.of(tx.all<Id<Sessions>>("select id from {access.sessions(volume)} where state = 'merged'"))
 }
 
-pub fn check_open(edit tx: Tx, volume: Locked, id: Id<Sessions>) {
-  session = tx.find<Session>(volume.sessions(), id)
+pub fn find(edit tx: Tx, volume: Id<Volumes>, id: Id<Sessions>) -> Session {
+  tx.find<Session>(access.sessions(volume), id)
     else fail error.not_found("This volume has no such session.")
-  if session.state is :merged {
+}
+
+pub fn check_open(edit tx: Tx, volume: Locked, id: Id<Sessions>) {
+  if find(edit tx, volume.id, id).state is :merged {
     fail error.conflict("That session has already been merged.", code: "session_merged")
   }
 }

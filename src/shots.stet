@@ -1,6 +1,8 @@
 // What one side's captures amount to.
 import json { Json }
 import sql { Row }
+import server/row_ids { Id }
+import ./access { Sessions }
 import ./sides { Side }
 
 pub type Verdict = pending | accepted | rejected
@@ -10,6 +12,7 @@ pub Verdict is Row
 // A capture, with whether its session is merged. Ids rise in the order of registration.
 pub data Shot {
   id: Int,
+  session: Id<Sessions>,
   side: Side,
   image: Text,
   verdict: Verdict,
