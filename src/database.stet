@@ -196,5 +196,68 @@ pub Migrations is db.Schema {
           add constraint first_admin_has_no_stored_token check (id <> 1 or token_hash is null)
         """,
     ),
+
+    // A shift declares itself in this table, so that the rules below can tell it from a stray move.
+    // `leaves` has its session's leaves in order. It's read for each capture, so isn't compressed.
+    db.step(
+      "create_shift",
+      """
+        create table shift (
+          id bigserial primary key,
+          volume_id bigint not null unique,
+          session bigint not null,
+          first_capture bigint not null references capture,
+          last_capture bigint not null references capture,
+          distance bigint not null,
+          leaves bigint[] not null,
+          foreign key (volume_id, session) references session (volume_id, id));
+        alter table shift alter column leaves set storage external
+        """,
+    ),
+    db.step(
+      "add_capture_last_shift",
+      "alter table capture add column last_shift bigint not null default 0",
+    ),
+    db_rules.on_update("shift_is_final", "shift", "false"),
+    db_rules.on_insert(
+      "shift_counts_own_sides",
+      "shift",
+      """
+        new.leaves = (select array_agg(leaf.id order by leaf.place) from leaf
+          where leaf.volume_id = new.volume_id
+            and (leaf.found_in is null or leaf.found_in = new.session
+              or (select state from session where session.id = leaf.found_in) = 'merged'))
+        """,
+    ),
+
+    // A capture's last_shift only rises, so this also means that a committed shift is used up.
+    db_rules.on_insert(
+      "shift_moves_whole_range",
+      "shift",
+      """
+        not exists (select 1 from capture
+          where capture.volume_id = new.volume_id and capture.session = new.session
+            and capture.id between new.first_capture and new.last_capture
+            and capture.last_shift <> new.id)
+        """,
+    ),
+    db_rules.on_update(
+      "capture_only_folds_or_shifts",
+      "capture",
+      """
+        case when new.last_shift = old.last_shift then
+          new.face = old.face
+            and (new.leaf = old.leaf or not exists (select 1 from leaf where id = old.leaf))
+        else
+          new.last_shift > old.last_shift and exists (select 1 from shift
+            where shift.id = new.last_shift and shift.session = old.session
+              and old.id between shift.first_capture and shift.last_capture
+              and shift.distance
+                = 2 * array_position(shift.leaves, new.leaf) + (new.face = 'back')::int
+                  - 2 * array_position(shift.leaves, old.leaf) - (old.face = 'back')::int)
+        end
+        """,
+    ),
+    db_rules.drop("capture_stays_on_side"),
   ]
 }

@@ -17,18 +17,38 @@ fn is_saved(statement: sql.Statement) -> Bool {
   true
 }
 
-// Tries a fold of leaf 1 that moves its work by this statement.
-fn is_fold_saved(move: sql.Statement) -> Bool {
+fn are_saved(first: sql.Statement, second: sql.Statement) -> Bool {
   with db.Pool = db.new_pool(), db.Db = test_db.of_scene() {
     db.transaction(tx => {
-      tx.execute(move)
-      tx.execute("delete from leaf where id = 1")
+      tx.execute(first)
+      tx.execute(second)
     }) catch _ {
       return false
     }
   }
 
   true
+}
+
+// Tries a fold of leaf 1 that moves its work by this statement.
+fn is_fold_saved(move: sql.Statement) -> Bool { are_saved(move, "delete from leaf where id = 1") }
+
+// Declares shift 7, of session 1's captures 1 to 3 by two sides, and makes it by this statement.
+fn is_shift_saved(leaves: [Int], move: sql.Statement) -> Bool {
+  are_saved(
+    """
+      insert into shift (id, volume_id, session, first_capture, last_capture, distance, leaves)
+      values (7, 1, 1, 1, 3, 2, {leaves}::bigint[])
+      """,
+    move,
+  )
+}
+
+fn can_shift(leaves: [Int], ids: [Int], to: (Int, Face)) -> Bool {
+  is_shift_saved(
+    leaves,
+    "update capture set leaf = {to.0}, face = {to.1}, last_shift = 7 where id = any({ids})",
+  )
 }
 
 test "the database refuses a write that breaks a rule, even if no route sent it" {
@@ -117,6 +137,33 @@ test "the database keeps every capture, and only lets one leave its side in a fo
     expect not is_saved("delete from capture")
     expect not is_fold_saved("update capture set leaf = 2, face = 'back'")
     expect is_fold_saved("update capture set leaf = 2")
+  })
+}
+
+test "the database only lets a shift move its whole range, by its distance, and once" {
+  with_server(() => {
+    desk = Desk(leaves: 3)
+    (ours, theirs) = (desk.open(), desk.open())
+    _ = desk.find_leaf(theirs, `{"after":1}`)  // The order is 1 4 2 3.
+    for session in [ours, theirs, ours, ours] { _ = desk.shoot(session, 1, :front) }
+
+    (leaves, range) = ([1, 2, 3], [1, 3])
+    expect not is_saved("update capture set leaf = 2, last_shift = 7 where id in (1, 3)")
+    expect not is_shift_saved(leaves, "update capture set leaf = 2 where id in (1, 3)")
+    wrong_ranges: List<List<Int>> = [[], [1], [1, 2, 3], [1, 3, 4]]
+    for ids in wrong_ranges { expect not can_shift(leaves, ids, (2, :front)) }
+    for side in [(1, Face.front), (2, :back), (3, :front), (4, :front)] {
+      expect not can_shift(leaves, range, side)
+    }
+
+    expect not can_shift([1, 4, 2, 3], range, (4, :front))
+    expect not can_shift([1, 3, 2], range, (3, :front))
+    expect can_shift(leaves, range, (2, :front))
+
+    expect not is_saved("update capture set leaf = 3 where id in (1, 3)")
+    expect not is_saved("update capture set face = 'back' where id in (1, 3)")
+    expect not is_saved("update capture set last_shift = 0")
+    expect not is_saved("update shift set last_capture = 4")
   })
 }
 
