@@ -51,6 +51,7 @@ The rest are under `/volumes/:volume`.
 | `POST /sessions/:session/captures` | operator | `{side, image}`, where `image` is a path or a URL |
 | `POST /sessions/:session/runs` | operator | `{first, images, step?}`. Registers a run, and gives `{captures: [id, …]}` |
 | `POST /sessions/:session/accept` | reviewer | `{from, to}`. Accepts that range's pending captures, and gives `{accepted: n}` |
+| `POST /sessions/:session/shift` | reviewer | `{from, to, by}`. Shifts that range, and gives `{moved: n}` |
 | `POST /captures/:capture/accept` | reviewer | |
 | `POST /captures/:capture/reject` | reviewer | `{reason}` |
 | `PUT`, `DELETE /captures/:capture/pin` | reviewer | Prefers this capture to later ones, or stops doing so |
@@ -66,6 +67,7 @@ The rest are under `/volumes/:volume`.
 - A **session's sides** are the front and then the back of each leaf that's in the book or that it found, in the leaves' present order. A capture that would land outside them gets 409 `off_the_book`.
 - A **run** has up to 10,000 items, and at least one image. The first item goes on the side `first`, and each later one `step` of the session's sides further on. That's 1 (the default), -1, 2 or -2. A `null` leaves its side unshot.
 - A **range** is a session's captures from the id `from` to the id `to`, both included. The session may be open or merged.
+- A **shift** moves each capture of a range, even a rejected one, `by` that many of its session's sides, from -10,000 to 10,000 but not 0. Each keeps its pin, unless a capture that isn't moving is pinned where it lands.
 - A **numbering** is `{"type": "continues"}`, `{"type": "unnumbered"}` for a plate, or `{"type": "restarts", "style": "roman", "first": 1}`. The styles are `arabic` (1, 2), `roman` (i, ii) and `folio` (1r, 1v). A book starts at Arabic 1.
 - A **page** has a `position`, `side`, `label`, `status`, `capture` and `transcription`. Of its side's accepted captures in merged sessions, it shows the pinned one, or else the one registered last. Its status is `never_shot`, `all_rejected`, `awaiting_review`, `awaiting_merge` or `ready`.
 - On the shooting list, a side of the book has its page's `position`, `side`, `label` and `status`. A found leaf isn't in the book yet, so each of its sides has a `side`, a `status` and `awaits_session`.

@@ -226,7 +226,7 @@ pub type Captures {}
 
 Captures is tables.Shared {
   name = "capture"
-  fixed = ["volume_id", "id", "session", "face", "image"]
+  fixed = ["volume_id", "id", "session", "image"]
 }
 
 pub Captures is row_ids.Table {
@@ -240,6 +240,13 @@ pub fn captures(volume: Id<Volumes>) -> sql.Rows<Captures> {
 
 pub fn Locked.captures(self) -> sql.Writable<Captures, sql.Everyone> {
   Captures.rows().restrict_to("volume_id = {@id}")
+}
+
+pub type Shifts {}
+Shifts is tables.Shared { name = "shift" }
+
+pub fn Locked.shifts(self) -> sql.Writable<Shifts, sql.Everyone> {
+  Shifts.rows().restrict_to("volume_id = {@id}")
 }
 
 pub type Transcriptions {}

@@ -16,6 +16,7 @@ const writes: List<(Role, Text, Text)> = [
   (:operator, "POST", "/sessions/9/captures"),
   (:operator, "POST", "/sessions/9/runs"),
   (:reviewer, "POST", "/sessions/9/accept"),
+  (:reviewer, "POST", "/sessions/9/shift"),
   (:reviewer, "POST", "/captures/9/accept"),
   (:reviewer, "POST", "/captures/9/reject"),
   (:reviewer, "PUT", "/captures/9/pin"),
@@ -82,6 +83,7 @@ test "no write reaches a row through another volume's path" {
       desk.merge([ours, theirs]),
       desk.accept(1),
       desk.accept_range(1, 1, 1),
+      desk.shift(1, 1, 1, by: 1),
       desk.reject(1),
       desk.pin(1),
       desk.unpin(1),
@@ -134,6 +136,7 @@ fn set_up_team(name: Str) -> Customer {
   run = desk.run(open, (leaf, :front), [name, none, name, name])
   (from, to) = (run.int_at("captures.0"), run.int_at("captures.1"))
   _ = desk.accept_range(open, from, to)
+  _ = desk.shift(open, from, to, by: 1)
   _ = desk.transcribe(leaf, :front, name)
   _ = desk.get("/leaves/{leaf}/front/transcription")
   _ = desk.transcribe(leaf, :back, name)

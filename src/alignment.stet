@@ -1,4 +1,5 @@
 // Counts along a session's sides, to find where its captures land.
+import sql { Row }
 import server/row_ids { Id }
 import ./access { Leaves, Sessions }
 import ./pages { Leaf }
@@ -32,4 +33,27 @@ pub fn place_run<T: Copy>(sides: [Side], start: Size, step: Step, items: [T?]) -
   }
 
   placed
+}
+
+pub type Distance = Int where -10_000 <= it <= 10_000 and it != 0
+
+// All that a shift may change of a capture.
+pub data Placement { id: Int, side: Side, is_pinned: Bool }
+pub Placement is Row
+
+// `held` has the sides where a capture that isn't moving is pinned.
+pub fn shift(
+  sides: [Side],
+  moving: [Placement],
+  distance: Distance,
+  held: Set<Side>,
+) -> List<Placement> {
+  var positions = Map<Side, Size>()
+  for at, side in sides { positions[side] = at }
+
+  moving.map(capture => {
+    from = positions.get(capture.side) else panic("a session's captures are on its own sides")
+    side = side_at(sides, from + distance)
+    Placement { id: capture.id, side, is_pinned: capture.is_pinned and not held.has(side) }
+  })
 }

@@ -21,6 +21,10 @@ import ./sessions
 import ./transcriptions
 import ./volumes
 
+// Outside a fold, the database only lets a capture change side if a shift is declared in this
+// table.
+claim never uses access.Locked.shifts except [runs.shift]
+
 // Only a curator's own edit or a fold can write a transcription or an entry.
 claim never uses access.Locked.transcriptions except [
   transcriptions.save,
@@ -35,7 +39,7 @@ claim never uses access.Locked.entries except [
   corrections.fold,
 ]
 
-// The routes that shoot, review, insert, renumber and merge don't go through those either.
+// The routes that shoot, shift, review, insert, renumber and merge don't go through those either.
 fn add_photography_routes(edit router: http.Router<Bearer>) {
   claim never uses access.Locked.transcriptions
   claim never uses access.Locked.entries

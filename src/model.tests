@@ -137,6 +137,30 @@ fn Model.accept_all(edit self, range: Range) -> Int {
   count
 }
 
+// Lifts the range's photos off with their pins, and then puts each down. Returns none if the shift
+// should be refused.
+fn Model.shifted(self, range: Range, distance: Int) -> Model? {
+  var next = copy self, lifted = List<(Photo, Bool, (Int, Face))>()
+  for at, sheet in @sheets {
+    for face, surface in sheet.surfaces {
+      for photo in surface.photos.filter(each => range.has(each)) {
+        was_pinned = surface.pin == photo.id
+        lifted.push((photo, was_pinned, try @turn(range.session, (at, Face.all[face]), distance)))
+        next.sheets[at].surfaces[face].photos.retain(each => each.id != photo.id)
+        if was_pinned { next.sheets[at].surfaces[face].pin = none }
+      }
+    }
+  }
+
+  for (photo, was_pinned, (at, face)) in lifted {
+    edit surface = next.sheets[at].surfaces[Int(face)]
+    surface.photos.push(photo)
+    if was_pinned and surface.pin is none { surface.pin = photo.id }
+  }
+
+  next
+}
+
 // Returns none if the fold should be refused.
 fn Model.folded(self, from: Int, into: Int) -> Model? {
   (double, kept) = (@sheets[from], @sheets[into])
@@ -176,6 +200,7 @@ type Step =
   | preview
   | shoot
   | run
+  | shift
   | accept
   | accept_range
   | reject
@@ -251,6 +276,7 @@ fn Model.take_step(edit self, desk: Desk, step: Step, edit rng: random.Rng) -> B
       is_done
     }
     :run => @run(desk, (at, face), edit rng)
+    :shift => @shift(desk, edit rng)
     :accept | :reject | :pin | :unpin => @review(desk, step, edit rng)
     :accept_range => @accept_range(desk, edit rng)
     :transcribe => {
@@ -354,6 +380,26 @@ fn Model.accept_range(edit self, desk: Desk, edit rng: random.Rng) -> Bool {
   count = @accept_all(range)
   expect reply.int_at("accepted") == count
   count > 0
+}
+
+fn Model.shift(edit self, desk: Desk, edit rng: random.Rng) -> Bool {
+  range = @any_range(edit rng) else return false
+  distance = (1 + rng.below(4)) * [1, -1][rng.below(2)]
+  reply = desk.shift(range.session, range.from, range.to, distance)
+  self = @shifted(range, distance) else return expect_done_if(false, reply)
+  expect reply.int_at("moved") == @photos().count(photo => range.has(photo))
+
+  // The book only shows some of the captures, so this looks at them all.
+  var stored = List<(Int, Text)>()
+  for sheet in @sheets {
+    for face, surface in sheet.surfaces {
+      for photo in surface.photos { stored.push((photo.id, "{sheet.id} {Face.all[face].name}")) }
+    }
+  }
+
+  expect museum.rows(desk.get("/captures"), "items", ["id", "side.leaf", "side.face"])
+    == stored.sorted().map(((id, side)) => "{id} {side}")
+  true
 }
 
 fn Model.review(edit self, desk: Desk, step: Step, edit rng: random.Rng) -> Bool {

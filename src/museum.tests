@@ -135,6 +135,11 @@ pub fn Desk.accept_range(self, session: Int, from: Int, to: Int) -> Reply {
   @reviewer.post("{@path}/sessions/{session}/accept", body)
 }
 
+pub fn Desk.shift(self, session: Int, from: Int, to: Int, by: Int) -> Reply {
+  body = json.object().put("from", from).put("to", to).put("by", by).finish()
+  @reviewer.post("{@path}/sessions/{session}/shift", body)
+}
+
 pub fn Desk.reject(self, capture: Int) -> Reply {
   @reviewer.post("{@path}/captures/{capture}/reject", `{"reason":"blurred"}`)
 }

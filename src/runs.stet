@@ -4,10 +4,11 @@ import json { Json }
 import sql
 import server/db { Tx }
 import server/http { Created }
+import server/row
 import server/row_ids { Id }
 import server/verbs { Verbs }
 import ./access { Bearer, BulkOperator, Captures, Locked, Reviewer, Sessions }
-import ./alignment { Step }
+import ./alignment { Distance, Placement, Step }
 import ./captures { Image }
 import ./leaves
 import ./sessions
@@ -17,6 +18,11 @@ pub fn add_routes(edit router: http.Router<Bearer>) {
   // The longest run has 10 MB of images, and JSON may spell a byte in six.
   router.with(http.Options { max_body: 64 << 20, cpu: 10s }, group => {
     group.change("POST /volumes/:volume/sessions/:session/runs", register)
+  })
+
+  // A range may have every capture of its volume.
+  router.with(http.Options { cpu: 10s }, group => {
+    group.change("POST /volumes/:volume/sessions/:session/shift", shift)
   })
 
   router.change("POST /volumes/:volume/sessions/:session/accept", accept)
@@ -80,4 +86,50 @@ fn accept(reviewer: Reviewer, edit tx: Tx, session: Id<Sessions>, range: Range) 
   accepted =
     tx.execute_and_count("update {rows} set verdict = 'accepted' where verdict = 'pending'")
   Accepted { accepted }
+}
+
+data Shift is Json { from: Id<Captures>, to: Id<Captures>, by: Distance }
+data Moved is Json { moved: Int }
+
+fn shift(reviewer: Reviewer, edit tx: Tx, session: Id<Sessions>, wanted: Shift) -> Moved {
+  volume = reviewer.volume
+  Shift { from, to, by } = wanted
+  rows = Range { from, to }.rows(edit tx, volume, session)
+  moving = tx.all<Placement>("select * from {rows} order by id")
+  held = tx.all<Side>("""
+    select * from {volume.captures()}
+    where is_pinned and not (session = {session} and id between {from} and {to})
+    """)
+  own_leaves = alignment.leaves_of(session, leaves.in_order(edit tx, volume.id))
+  moved = alignment.shift(alignment.sides_of(own_leaves), moving, by, Set.of(held)) catch _ {
+    fail off_the_book()
+  }
+
+  // The database checks the moves against this row, and has no more use for the previous one.
+  tx.execute("delete from {volume.shifts()}")
+  declared = tx.execute_one<Int>("""
+    insert into {volume.shifts()} (volume_id, session, first_capture, last_capture, distance, leaves)
+    values ({volume.id}, {session}, {from}, {to}, {by}, {own_leaves}::bigint[]) returning id
+    """)
+
+  // A side can't have two pins even for a moment, so they all come off before any lands.
+  tx.execute("update {rows} set is_pinned = false where is_pinned")
+  save_placements(edit tx, volume, row.required(declared), moved)
+  Moved { moved: moved.size }
+}
+
+// They have to be sorted by id, since width_bucket finds each row's index by a binary search.
+fn save_placements(edit tx: Tx, volume: Locked, shift_id: Int, moved: [Placement]) {
+  ids = moved.map(capture => capture.id)
+  leaf_ids = moved.map(capture => capture.side.leaf)
+  are_fronts = moved.map(capture => capture.side.face is :front)
+  pins = moved.map(capture => capture.is_pinned)
+  tx.execute("""
+    update {volume.captures()} set last_shift = {shift_id}, (leaf, face, is_pinned) = (
+      select ({leaf_ids}::bigint[])[at],
+        case when ({are_fronts}::boolean[])[at] then 'front' else 'back' end,
+        ({pins}::boolean[])[at]
+      from (select width_bucket(capture.id, {ids}::bigint[]) as at) found)
+    where id = any({ids})
+    """)
 }

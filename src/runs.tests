@@ -1,5 +1,6 @@
 import keys
 import server/scenarios
+import server/test_db
 import ./museum { Desk, with_server }
 
 with scenarios
@@ -99,5 +100,115 @@ test "accepting a range takes just its own session's pending captures" {
     _ = desk.merge([1])
     expect desk.accept_range(1, s, s).body == `{"accepted":1}`
     expect desk.pages("capture.id") == "{p} - {r} {s}"
+  })
+}
+
+// Registers these from the first front in a new session, and accepts and merges them.
+fn publish_run(desk: Desk, images: [Text]) {
+  session = desk.open()
+  first = desk.run(session, (1, :front), images.map(image => some(image))).int_at("captures.0")
+  expect desk.accept_range(session, first, first + images.size - 1).int_at("accepted")
+    == images.size
+  expect desk.merge([session]).status() == 204
+}
+
+fn pins() -> Text {
+  test_db.rows("select image from capture where is_pinned order by id")
+    .map(row => row[0] else "-")
+    .join(" ")
+}
+
+test "one shift mends a skipped side, and leaves the labels, transcriptions and chapters alone" {
+  with_server(() => {
+    desk = Desk(leaves: 300)
+    _ = desk.transcribe(50, :back, "Rosa")
+    _ = desk.add_entry("Herbs", (41, :back), (60, :front))
+    publish_run(desk, List.filled_by(599, at => "{at + 1}.tif"))
+    before = desk.get("")
+
+    reply = desk.shift(1, 82, 599, by: 1)
+    expect reply.status() == 200 and reply.body == `{"moved":518}`
+    book = desk.get("")
+    expect book.text_at("pages.599.capture.image") == "599.tif"
+    expect book.text_at("pages.99.transcription") == "Rosa"
+    kept: List<Text> = ["label", "transcription"]
+    expect museum.rows(book, "pages", kept) == museum.rows(before, "pages", kept)
+    expect book.json_at("contents") == before.json_at("contents")
+    expect museum.rows(desk.get("/shooting-list"), "to_shoot", ["position", "status"])
+      == ["82 never_shot"]
+
+    expect refusal(desk.shift(1, 82, 599, by: 1)) == "409 off_the_book"
+    expect Desk { ..copy desk, reviewer: desk.operator }.shift(1, 82, 599, by: 1).status() == 403
+    expect desk.get("").body == book.body
+
+    expect desk.shift(1, 82, 599, by: -1).status() == 200 and desk.get("").body == before.body
+  })
+}
+
+test "a shifted capture keeps its pin, unless one that stays is pinned where it lands" {
+  cases: List<(List<Int>, Text, Text)> = [
+    ([], "p r s -", ""),
+    ([2, 3], "p q s -", "q"),
+    ([3, 4], "p r s -", "r s"),
+  ]
+  (pinned, shown, kept) = cases[each(0..3)]
+  with_server(() => {
+    desk = Desk(leaves: 2)
+    publish_run(desk, ["p", "q", "r", "s"])
+    for id in pinned { _ = desk.pin(id) }
+    expect desk.shift(1, 3, 4, by: -1).int_at("moved") == 2
+    expect desk.pages("capture.image") == shown and pins() == kept
+    expect desk.shift(1, 3, 4, by: 1).int_at("moved") == 2
+    expect desk.pages("capture.image") == "p q r s" and pins() == kept
+  })
+}
+
+test "another session's capture keeps its side and its pin, though its id is within the range" {
+  with_server(() => {
+    desk = Desk(leaves: 2)
+    (ours, theirs) = (desk.open(), desk.open())
+    _ = desk.run(ours, (1, :front), ["p"])
+    _ = desk.run(theirs, (1, :back), ["x"])
+    _ = desk.run(ours, (2, :front), ["q"])
+    _ = desk.merge([ours, theirs])
+    for id in 1..=3 { _ = (desk.accept(id), desk.pin(id)) }
+    expect desk.shift(ours, 1, 3, by: 1).int_at("moved") == 2
+    expect placed(desk) == "p 1 back, x 1 back, q 2 back" and pins() == "x q"
+  })
+}
+
+test "a shift follows its session's present sides, and changes nothing else of a capture" {
+  with_server(() => {
+    desk = Desk(leaves: 2)
+    (ours, theirs) = (desk.open(), desk.open())
+    _ = desk.run(ours, (1, :front), ["p", "q", "r"])
+    _ = (desk.accept(1), desk.reject(2))
+    for session in [ours, theirs] { _ = desk.find_leaf(session, `{"after":1}`) }
+    before = desk.get("/captures")
+
+    // The order is 1 4 3 2, and leaf 4 awaits the other session.
+    expect desk.shift(ours, 1, 3, by: 1).int_at("moved") == 3
+    expect placed(desk) == "p 1 back, q 3 front, r 2 back"
+    kept: List<Text> = ["id", "session", "image", "verdict", "reason"]
+    expect museum.rows(desk.get("/captures"), "items", kept) == museum.rows(before, "items", kept)
+  })
+}
+
+test "a refused shift changes nothing" {
+  with_server(() => {
+    desk = Desk(leaves: 2)
+    publish_run(desk, ["p", "q", "r"])
+    desk.publish(2, :back)
+    _ = desk.pin(2)
+    stored = museum.first_volume_rows()
+    for by in [-10_001, 0, 10_001] { expect desk.shift(1, 1, 3, by).status() == 400 }
+    for by in [-10_000, -1, 2, 10_000] {
+      expect refusal(desk.shift(1, 1, 3, by)) == "409 off_the_book"
+    }
+
+    expect desk.shift(1, 3, 1, by: 1).status() == 400
+    expect desk.shift(1, 2, 4, by: -1).status() == 404
+      and desk.shift(9, 1, 3, by: 1).status() == 404
+    expect museum.first_volume_rows() == stored
   })
 }
