@@ -60,6 +60,7 @@ def exercise():
 
     gaps = call(200, "GET", f"{VOLUME}/shooting-list")
     assert len(gaps["waiting"]) == 9998 and len(gaps["found"]) == 2
+    assert len(call(200, "GET", f"{VOLUME}/sessions/1/preview")["pages"]) == 10_000
     call(204, "POST", f"{VOLUME}/merge", {"sessions": list(range(1, 1001))})
     call(204, "POST", f"{VOLUME}/captures/50000/accept")
     call(204, "PUT", f"{VOLUME}/captures/50000/pin")

@@ -11,9 +11,11 @@ PSQL = ["psql", os.environ["DATABASE_URL"], "-XAtq"]
 MAX_SECONDS = 15  # The largest request should take about one.
 
 
-def call(status, method, path, body=None, token=TOKEN):
+def call(status, method, path, body=None, token=TOKEN, key=None, max_seconds=MAX_SECONDS):
     data = None if body is None else json.dumps(body).encode()
     headers = {"Authorization": f"Bearer {token}", "Content-Type": "application/json"}
+    if key:
+        headers["Idempotency-Key"] = key
     request = urllib.request.Request(os.environ["URL"] + path, data, headers, method=method)
     started = time.monotonic()
     try:
@@ -24,7 +26,7 @@ def call(status, method, path, body=None, token=TOKEN):
     seconds = time.monotonic() - started
     print(f"{seconds:6.2f} s {len(text):10} bytes  {method} {path}", flush=True)
     assert reply.status == status, (reply.status, text[:300])
-    assert seconds < MAX_SECONDS, f"{method} {path} took {seconds:.0f} s"
+    assert seconds < max_seconds, f"{method} {path} took {seconds:.0f} s"
     return json.loads(text) if text else None
 
 
