@@ -56,15 +56,12 @@ fn register(
   Created(Registered { captures: captures.register_all(edit tx, volume, session, placed) })
 }
 
+type CaptureRows = sql.Writable<Captures, sql.Everyone>
+
 // One session's captures, from the one to the other. Ids rise in the order of registration.
 data Range is Json { from: Id<Captures>, to: Id<Captures> }
 
-fn Range.rows(
-  self,
-  edit tx: Tx,
-  volume: Locked,
-  session: Id<Sessions>,
-) -> sql.Writable<Captures, sql.Everyone> {
+fn Range.rows(self, edit tx: Tx, volume: Locked, session: Id<Sessions>) -> CaptureRows {
   own = volume.captures().where("session = {session}")
   for end in [@from, @to] {
     if tx.one<Int>("select id from {own} where id = {end}") is none {
@@ -114,22 +111,21 @@ fn shift(reviewer: Reviewer, edit tx: Tx, session: Id<Sessions>, wanted: Shift) 
 
   // A side can't have two pins even for a moment, so they all come off before any lands.
   tx.execute("update {rows} set is_pinned = false where is_pinned")
-  save_placements(edit tx, volume, row.required(declared), moved)
+  save_placements(edit tx, rows, row.required(declared), moved)
   Moved { moved: moved.size }
 }
 
-// They have to be sorted by id, since width_bucket finds each row's index by a binary search.
-fn save_placements(edit tx: Tx, volume: Locked, shift_id: Int, moved: [Placement]) {
+// `moved` has each of the rows, sorted by id, since width_bucket finds them by a binary search.
+fn save_placements(edit tx: Tx, rows: CaptureRows, shift_id: Int, moved: [Placement]) {
   ids = moved.map(capture => capture.id)
   leaf_ids = moved.map(capture => capture.side.leaf)
   are_fronts = moved.map(capture => capture.side.face is :front)
   pins = moved.map(capture => capture.is_pinned)
   tx.execute("""
-    update {volume.captures()} set last_shift = {shift_id}, (leaf, face, is_pinned) = (
+    update {rows} set last_shift = {shift_id}, (leaf, face, is_pinned) = (
       select ({leaf_ids}::bigint[])[at],
         case when ({are_fronts}::boolean[])[at] then 'front' else 'back' end,
         ({pins}::boolean[])[at]
       from (select width_bucket(capture.id, {ids}::bigint[]) as at) found)
-    where id = any({ids})
     """)
 }
