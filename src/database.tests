@@ -217,3 +217,25 @@ test "an upgrade drops a token that was stored for the first admin, and keeps th
     expect not is_saved("update account set token_hash = sha256('spare') where id = 1")
   })
 }
+
+test "a capture from before there were shifts can be shifted" {
+  inserts: List<Sql> = [
+    "insert into volume (title) values ('Herbal')",
+    "insert into session (volume_id, name, state) values (1, 'A', 'merged')",
+    """
+      insert into leaf (volume_id, place, numbering)
+      values (1, 1, jsonb_build_object('type', 'continues'))
+      """,
+    """
+      insert into capture (volume_id, session, leaf, face, image, verdict, is_pinned)
+      values (1, 1, 1, 'front', 'p', 'accepted', true)
+      """,
+  ]
+
+  test_db.run(main.main, Migrations.steps[..12], inserts: inserts, () => {
+    expect not is_saved("update capture set face = 'back'")
+    reply = museum.admin().post("/volumes/1/sessions/1/shift", `{"from":1,"to":1,"by":1}`)
+    expect reply.int_at("moved") == 1
+    expect museum.admin().get("/volumes/1").text_at("pages.1.capture.image") == "p"
+  })
+}

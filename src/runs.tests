@@ -1,4 +1,5 @@
 import keys
+import tasks
 import server/scenarios
 import server/test_db
 import ./museum { Desk, with_server }
@@ -210,5 +211,65 @@ test "a refused shift changes nothing" {
     expect desk.shift(1, 2, 4, by: -1).status() == 404
       and desk.shift(9, 1, 3, by: 1).status() == 404
     expect museum.first_volume_rows() == stored
+  })
+}
+
+test "runs that are registered at the same time each get the ids of their own images" {
+  with_server(() => {
+    desk = Desk(leaves: 1)
+    session = desk.open()
+    replies = tasks.map_index(3, i => desk.run(session, (1, :front), ["p{i}", "q{i}"]))
+    images = museum.rows(desk.get("/captures"), "items", ["image"])
+    for i, reply in replies {
+      id = reply.int_at("captures.0")
+      expect reply.int_at("captures.1") == id + 1
+      expect images[id - 1] == "p{i}" and images[id] == "q{i}"
+    }
+  })
+}
+
+test "shifts that race each other and a fold take turns" {
+  set_time_limit(5m)
+  with_server(() => {
+    desk = Desk(leaves: 3)
+    publish_run(desk, ["p", "q"])
+    for id in 1..=2 { _ = desk.pin(id) }
+    statuses = simulate(only: [], () => tasks.map_index(3, i => {
+      if i == 0 { desk.fold(3, into: 2).status() } else { desk.shift(1, 1, 2, by: 1).status() }
+    }))
+
+    expect statuses == [204, 200, 200]
+    expect placed(desk) == "p 2 front, q 2 back" and pins() == "p q"
+  })
+}
+
+// Its operator and its reviewer send this key with each request.
+fn with_key(desk: Desk, key: Str) -> Desk {
+  Desk {
+    ..copy desk,
+    operator: desk.operator.with_header("idempotency-key", key),
+    reviewer: desk.reviewer.with_header("idempotency-key", key),
+  }
+}
+
+fn retry(has_faults: Bool, send: fn() -> scenarios.Reply) -> scenarios.Reply {
+  _ = if has_faults { simulate(send) } else { send() }
+  send()
+}
+
+test "a retry doesn't register, accept or shift twice, whatever failed" {
+  set_time_limit(5m)
+  faulty = each("run", "accept", "shift")
+  with_server(() => {
+    desk = Desk(leaves: 2)
+    session = desk.open()
+    run = retry(faulty == "run", () => with_key(desk, "a").run(session, (1, :front), ["p", "q"]))
+    (p, q) = (run.int_at("captures.0"), run.int_at("captures.1"))
+    accepted = retry(faulty == "accept", () => with_key(desk, "b").accept_range(session, p, q))
+    shifted = retry(faulty == "shift", () => with_key(desk, "c").shift(session, p, q, by: 1))
+
+    expect accepted.body == `{"accepted":2}` and shifted.body == `{"moved":2}`
+    expect desk.column("/captures", "items", "id") == "{p} {q}"
+    expect placed(desk) == "p 1 back, q 2 front" and verdicts(desk) == "accepted accepted"
   })
 }
