@@ -9,12 +9,28 @@ pub data OffTheBook {}
 
 // The book's leaves and those that this session found.
 pub fn leaves_of(session: Id<Sessions>, leaves: [Leaf]) -> List<Id<Leaves>> {
+  claim every leaf in leaves {
+    if (leaf.awaits_session else session) == session { result.has(leaf.id) }
+  }
+
+  // No capture can land on a leaf that awaits another session.
+  claim every id in result {
+    any leaf in leaves {
+      leaf.id == id and (leaf.awaits_session else session) == session
+    }
+  }
+
   leaves
     .filter(leaf => leaf.awaits_session is none or leaf.awaits_session == session)
     .map(leaf => leaf.id)
 }
 
 pub fn sides_of(leaves: [Id<Leaves>]) -> List<Side> {
+  claim result.size == 2 * leaves.size
+  claim every i, leaf in leaves {
+    result[2 * i] == Side { leaf, face: :front } and result[2 * i + 1] == Side { leaf, face: :back }
+  }
+
   List.filled_by(2 * leaves.size, at => Side {
     leaf: leaves[at / 2],
     face: if at % 2 == 0 { :front } else { :back },
@@ -27,8 +43,27 @@ pub type Step = Int where -2 <= it <= 2 and it != 0
 
 // Gives each of a run's images its side. An item that's none needs no side.
 pub fn place_run<T: Copy>(sides: [Side], start: Size, step: Step, items: [T?]) -> List<(Side, T)> {
+  claim succeeds == every at, item in items { item is none or 0 <= start + at * step < sides.size }
+
+  // The images keep their order, and a null doesn't shift those after it.
+  claim if succeeds { result.size == items.count(item => item is not none) }
+  claim if succeeds {
+    every at, item in items {
+      if item is some(image) {
+        result.get(items[..at].count(each => each is not none)) == (sides[start + at * step], image)
+      }
+    }
+  }
+
   var placed = List<(Side, T)>()
   for at, item in items {
+    invariant placed.size == items[..at].count(each => each is not none)
+    invariant every i, done in items[..at] {
+      if done is some(image) {
+        placed.get(items[..i].count(each => each is not none)) == (sides[start + i * step], image)
+      }
+    }
+
     if item is some(image) { placed.push((side_at(sides, start + at * step), image)) }
   }
 
@@ -41,6 +76,12 @@ pub type Distance = Int where -10_000 <= it <= 10_000 and it != 0
 pub data Placement { id: Int, side: Side, is_pinned: Bool }
 pub Placement is Row
 
+pub spec fn are_distinct(sides: [Side]) -> Bool {
+  every i, one in sides {
+    every j, other in sides { i == j or one != other }
+  }
+}
+
 // `held` has the sides where a capture that isn't moving is pinned.
 pub fn shift(
   sides: [Side],
@@ -48,12 +89,61 @@ pub fn shift(
   distance: Distance,
   held: Set<Side>,
 ) -> List<Placement> {
+  claim if are_distinct(sides) {
+    succeeds == every capture in moving {
+      every at, side in sides { side != capture.side or 0 <= at + distance < sides.size }
+    }
+  }
+
+  claim if succeeds { result.size == moving.size }
+  claim if succeeds {
+    every i, capture in moving {
+      result[i].id == capture.id and any at, side in sides {
+        side == capture.side and sides.get(at + distance) == result[i].side
+      }
+    }
+  }
+
+  claim if succeeds {
+    every i, capture in moving {
+      result[i].is_pinned == (capture.is_pinned and not held.has(result[i].side))
+    }
+  }
+
+  // No side is left with two pins, since captures only meet if they were together before.
+  claim if succeeds and are_distinct(sides) {
+    every i, one in moving {
+      every j, other in moving {
+        (result[i].side == result[j].side) == (one.side == other.side)
+      }
+    }
+  }
+
   var positions = Map<Side, Size>()
-  for at, side in sides { positions[side] = at }
+  for at, side in sides {
+    invariant every known, position in positions { sides.get(position) == known }
+
+    positions[side] = at
+  }
 
   moving.map(capture => {
     from = positions.get(capture.side) else panic("a session's captures are on its own sides")
     side = side_at(sides, from + distance)
     Placement { id: capture.id, side, is_pinned: capture.is_pinned and not held.has(side) }
   })
+}
+
+// Shifting straight back is never refused, and puts each capture on its old side.
+pub fn shift_can_be_undone(
+  sides: [Side],
+  moving: [Placement],
+  distance: Distance,
+  held: Set<Side>,
+) -> Bool {
+  claim if are_distinct(sides) { result }
+
+  moved = shift(sides, moving, distance, held) catch _ { return true }
+  back = shift(sides, moved, -distance, held) catch _ { return false }
+  back.map(capture => (capture.id, capture.side))
+    == moving.map(capture => (capture.id, capture.side))
 }

@@ -43,6 +43,13 @@ fn show_preview(viewer: Viewer, edit tx: Tx, session: Id<Sessions>) -> Book {
 }
 
 fn leaves_once_merged(session: Id<Sessions>, all_leaves: [Leaf]) -> List<Leaf> {
+  claim result.size == all_leaves.size
+  claim every i, leaf in all_leaves {
+    result[i].id == leaf.id
+      and result[i].numbering == leaf.numbering
+      and (result[i].awaits_session is none) == ((leaf.awaits_session else session) == session)
+  }
+
   all_leaves.map(leaf => {
     if leaf.awaits_session == session { Leaf { ..leaf, awaits_session: none } } else { leaf }
   })
@@ -50,6 +57,21 @@ fn leaves_once_merged(session: Id<Sessions>, all_leaves: [Leaf]) -> List<Leaf> {
 
 // Supposes that the session's pending captures are accepted too.
 fn shots_once_merged(session: Id<Sessions>, taken: [Shot]) -> List<Shot> {
+  claim result.size == taken.size
+  claim every i, shot in taken {
+    if shot.session == session {
+      result[i] == Shot { ..shot, verdict: result[i].verdict, is_merged: true }
+        and result[i].verdict is not :pending
+    } else {
+      result[i] == shot
+    }
+  }
+
+  // A preview never brings back a rejected capture, and rejects none.
+  claim every i, shot in taken {
+    (result[i].verdict is :rejected) == (shot.verdict is :rejected)
+  }
+
   taken.map(shot => {
     if shot.session != session { return shot }
     verdict: Verdict = if shot.verdict is :pending { :accepted } else { shot.verdict }

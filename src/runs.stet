@@ -15,6 +15,10 @@ import ./sessions
 import ./sides { Side }
 
 pub fn add_routes(edit router: http.Router<Bearer>) {
+  // Labels come from the leaves, and from which sessions are merged.
+  claim never uses access.Locked.leaves
+  claim never uses access.Locked.sessions
+
   // The longest run has 10 MB of images, and JSON may spell a byte in six.
   router.with(http.Options { max_body: 64 << 20, cpu: 10s }, group => {
     group.change("POST /volumes/:volume/sessions/:session/runs", register)
