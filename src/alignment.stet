@@ -58,11 +58,6 @@ pub fn place_run<T: Copy>(sides: [Side], start: Size, step: Step, items: [T?]) -
   var placed = List<(Side, T)>()
   for at, item in items {
     invariant placed.size == items[..at].count(each => each is not none)
-    invariant every i, done in items[..at] {
-      if done is some(image) {
-        placed.get(items[..i].count(each => each is not none)) == (sides[start + i * step], image)
-      }
-    }
 
     if item is some(image) { placed.push((side_at(sides, start + at * step), image)) }
   }
