@@ -39,7 +39,7 @@ pub fn sides_of(leaves: [Id<Leaves>]) -> List<Side> {
 
 fn side_at(sides: [Side], at: Int) -> Side { sides.get(at) else fail OffTheBook {} }
 
-pub type Step = Int where -2 <= it <= 2 and it != 0
+pub type Step = Int where -2 <= it <= 2 and it != 0, "must be 1, -1, 2 or -2"
 
 // Gives each of a run's images its side. An item that's none needs no side.
 pub fn place_run<T: Copy>(sides: [Side], start: Size, step: Step, items: [T?]) -> List<(Side, T)> {
@@ -65,7 +65,8 @@ pub fn place_run<T: Copy>(sides: [Side], start: Size, step: Step, items: [T?]) -
   placed
 }
 
-pub type Distance = Int where -10_000 <= it <= 10_000 and it != 0
+pub type Distance = Int
+  where -10_000 <= it <= 10_000 and it != 0, "must be -10000 to 10000, and not 0"
 
 // All that a shift may change of a capture.
 pub data Placement { id: Int, side: Side, is_pinned: Bool }

@@ -44,6 +44,7 @@ test "a malformed run registers nothing" {
       expect desk.run(session, (1, :front), images).status() == 400
     }
 
+    expect desk.run(session, (1, :front), ["p"], 3).contains("step: must be 1, -1, 2 or -2")
     for step in [-3, 0, 3] {
       expect desk.run(session, (1, :front), ["p"], step).status() == 400
     }
