@@ -73,7 +73,7 @@ The rest are under `/volumes/:volume`.
 - On the shooting list, a side of the book has its page's `position`, `side`, `label` and `status`. A found leaf isn't in the book yet, so each of its sides has a `side`, a `status` and `awaits_session`.
 - Accounts, volumes, sessions and captures are listed as `{items, next}`. Pass `next` as `?after=` for more.
 - To retry a write safely, send an `Idempotency-Key` header. A request for a token ignores it, and makes a new one each time. An error is `{error, code?}`.
-- A volume holds up to 5,000 leaves, 50,000 captures, 5,000 contents entries and 32 MB of transcriptions, at up to 100 KB a side. Sessions and volumes have no limit.
+- A volume holds up to 5,000 leaves, 50,000 captures, 5,000 contents entries and 32 MB of transcriptions, at up to 100 KB a side. Sessions and volumes have no limit. A request's body may have 1 MiB, or 64 MiB for a run.
 
 ## What's proved, and what isn't
 **Proved,** of the functions that turn a volume's rows into the book and the shooting list:
@@ -88,17 +88,24 @@ The rest are under `/volumes/:volume`.
 These proofs start at the rows that were loaded, and stop before the JSON. They don't cover running out of time or memory.
 
 **Proved of the changes:**
-- Only the routes that edit a transcription or an entry, and a fold, get that table to write to. So shooting, reviewing, inserting, renumbering and merging can't change either. This trusts that src/access.stet hands those tables out in no other way, and says nothing of what the allowed statements do.
+- Only the routes that edit a transcription or an entry, and a fold, get that table to write to. So shooting, shifting, reviewing, inserting, renumbering and merging can't change either. This trusts that src/access.stet hands those tables out in no other way, and says nothing of what the allowed statements do.
 - The numbering that's chosen for a fold loses no restart or plate, and of several new leaves only the first restarts. Storing those is only tested.
+- On the same trust, a run, a shift or the acceptance of a range can't write a leaf or a session, so it changes no label. No other route can declare a shift to the database.
+- Given a session's sides, a run's images are placed in order, each at its own item's step. That's refused exactly if an image would be off the book.
+- Given those sides, with none twice, and captures that are on them, a shift moves each by the same number of sides. That's refused exactly if one would be off the book, and shifting straight back puts each on its old side. A pin is dropped just if it lands on a side that's given as pinned already. Finding the range and those pins, and storing a run or a pin, are only tested.
+- A session's sides are the fronts and backs of just the book's leaves and those that it found.
+
+**Proved of the preview:** the rows that it lays out differ from the book's only in that this session is merged and its pending captures are accepted. That the real acceptance and merge then give the same book is only tested.
 
 **Checked by the database at each commit,** whoever writes:
 - A side has at most one pin and one transcription, and a pinned capture is accepted. A rejection and a merge are final, and no capture is deleted.
 - No entry runs backward, or starts or ends on a leaf that awaits its merge.
 - No leaf is deleted with a capture, a transcription or an entry's end on it.
-- A capture or a transcription only changes leaf if its old leaf is deleted with that, as in a fold, and it keeps its face. The statement that moves a transcription keeps its text too.
+- A shift has to be declared in the transaction that makes it. It then moves every capture of its range by that many of its session's sides, and no other capture.
+- Apart from that, a capture or a transcription only changes leaf if its old leaf is deleted with that, as in a fold, and it keeps its face. The statement that moves a transcription keeps its text too.
 - An entry isn't deleted while it ends on a leaf that's being folded. The statement that moves that end keeps both faces, and any end that's on another leaf.
 - A folded leaf's transcription is only dropped if the volume is left with the same text on the same face of another leaf.
 
 **Only tested:** the SQL that loads the rows, and that each change does what was asked. That includes where an insertion puts its leaves and that the others keep their order, which sessions a merge takes, that a fold's work lands on the leaf that was named, and that a fold overwrites no text and leaves other entries alone. So are the JSON, the spelling of Roman numerals (every one that a book can have), who may call each route, that a revoked token's writes are refused, retries, races and quotas.
 
-src/model.tests makes every kind of change to a volume at random. After each, it compares the book and the shooting list with a plain model's, and checks that a second volume's rows are as they were. test/largest.py times the requests about a volume that's at every limit.
+src/model.tests makes every kind of change to a volume at random. After each, it compares the book and the shooting list with a plain model's, and checks that a second volume's rows are as they were. test/largest.py times the requests about a volume that's at every limit, and test/long_runs.py times the longest runs and ranges.
