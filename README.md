@@ -93,7 +93,7 @@ These proofs start at the rows that were loaded, and stop before the JSON. They 
 - On the same trust, a run, a shift or the acceptance of a range can't write a leaf or a session, so it changes no label. No other route can declare a shift to the database.
 - Given a session's sides, a run's images are placed in order, each at its own item's step. That's refused exactly if an image would be off the book.
 - Given those sides, with none twice, and captures that are on them, a shift moves each by the same number of sides. That's refused exactly if one would be off the book, and shifting straight back puts each on its old side. A pin is dropped just if it lands on a side that's given as pinned already. Finding the range and those pins, and storing a run or a pin, are only tested.
-- A session's sides are the fronts and backs of just the book's leaves and those that it found.
+- A session's sides are the fronts and backs of just the book's leaves and those that it found. That the leaves keep their order is only tested.
 
 **Proved of the preview:** the rows that it lays out differ from the book's only in that this session is merged and its pending captures are accepted. That the real acceptance and merge then give the same book is only tested.
 
