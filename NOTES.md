@@ -1,7 +1,7 @@
 # Notes
 
 ## Open questions
-None.
+- **Should a delivery's numbers skip a page that has no picture?** They do today. The ticket has them "count up from 00001", but a viewer shows the files as the book's pages, so closing a gap would break rule 1. With page 2 unshot, the files are 00001, 00003 and 00004, and with page 1 unshot they start at 00002. A viewer that ignores the numbers, and just sorts the files, needs a blank put in each gap.
 
 ## Rules that must always hold
 1. Every leaf has exactly one front and one back, so a missing shot never shifts later pages.
@@ -14,6 +14,8 @@ None.
 8. A fold and a shift are the only ways for a capture to change side.
 9. No run, shift or acceptance changes a label, a transcription or a chapter.
 10. The preview is exactly the book that I'd get by accepting the session's pending captures and merging it.
+11. The delivery list has just the pictures that the book shows, in the book's order.
+12. No two files of a delivery have the same name, and sorting the names gives the reading order.
 
 ## Other rules
 - A session is a batch of work on one volume. Its captures, and any leaves that it found, stay out of the book until a curator merges it.
@@ -36,4 +38,5 @@ None.
 - A run's `first` has to be one of the session's sides, even if its first item is null. A run that's both off the book and over the quota gets `off_the_book`.
 - A range with an end that isn't the session's gets 404, even if it also runs backward.
 - A shift counts the session's sides as they are now, including leaves that were added since the captures were registered. Shifting back doesn't restore a pin that was lost.
+- A delivered file's number is its page's position. So shooting or rejecting one page renames no other's file, but adding or removing a leaf renames those after it.
 - Once a token is revoked or replaced, a write that it had begun to send, or that was waiting its turn, gets 401. Only one that the database is already carrying out can finish.
