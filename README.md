@@ -41,6 +41,7 @@ The rest are under `/volumes/:volume`.
 | Route | Who | Body or reply |
 |-|-|-|
 | `GET /shooting-list` | anyone | The book's sides `to_shoot`, those `waiting` for a review or a merge, and the sides of `found` leaves |
+| `GET /delivery` | anyone | `{files: [{name, image, label}, …]}`, for each picture that the book shows, in reading order |
 | `GET /leaves` | anyone | Every leaf in order, including any that await a merge |
 | `GET /sessions` | anyone | Each is `open` or `merged` |
 | `GET /sessions/:session/preview` | anyone | The book as it would be with that session's pending captures accepted, and the session merged |
@@ -71,6 +72,7 @@ The rest are under `/volumes/:volume`.
 - A **numbering** is `{"type": "continues"}`, `{"type": "unnumbered"}` for a plate, or `{"type": "restarts", "style": "roman", "first": 1}`. The styles are `arabic` (1, 2), `roman` (i, ii) and `folio` (1r, 1v). A book starts at Arabic 1.
 - A **page** has a `position`, `side`, `label`, `status`, `capture` and `transcription`. Of its side's accepted captures in merged sessions, it shows the pinned one, or else the one registered last. Its status is `never_shot`, `all_rejected`, `awaiting_review`, `awaiting_merge` or `ready`.
 - On the shooting list, a side of the book has its page's `position`, `side`, `label` and `status`. A found leaf isn't in the book yet, so each of its sides has a `side`, a `status` and `awaits_session`.
+- A delivered **file** has its capture's `image` and its page's `label`, which is null for a plate. Its `name`, such as `00003.tif`, is the page's position in five digits and then the image's ending, if it has one. An ending is a final dot and one to five ASCII letters or digits. A page with no picture has no file, and its number is skipped.
 - Accounts, volumes, sessions and captures are listed as `{items, next}`. Pass `next` as `?after=` for more.
 - To retry a write safely, send an `Idempotency-Key` header. A request for a token ignores it, and makes a new one each time. An error is `{error, code?}`.
 - A volume holds up to 5,000 leaves, 50,000 captures, 5,000 contents entries and 32 MB of transcriptions, at up to 100 KB a side. Sessions and volumes have no limit. A request's body may have 1 MiB, or 64 MiB for a run.

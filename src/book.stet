@@ -8,6 +8,7 @@ import server/verbs { Verbs }
 import ./access { Bearer, Sessions, Viewer, Volumes }
 import ./captures
 import ./contents
+import ./delivery { Delivery }
 import ./leaves
 import ./pages { Leaf, Page, max_rows }
 import ./ranges { Entry, Located }
@@ -22,6 +23,7 @@ pub fn add_routes(edit router: http.Router<Bearer>) {
   router.with(http.Options { cpu: 10s, memory: 2 << 30 }, group => {
     group.query("GET /volumes/:volume", show_book)
     group.query("GET /volumes/:volume/shooting-list", show_shooting_list)
+    group.query("GET /volumes/:volume/delivery", show_delivery)
     group.query("GET /volumes/:volume/sessions/:session/preview", show_preview)
   })
 }
@@ -121,4 +123,8 @@ fn bind(
 
 fn show_shooting_list(viewer: Viewer, edit tx: Tx) -> ShootingList {
   shooting.list(leaves.in_order(edit tx, viewer.volume), captures.all_shots(edit tx, viewer.volume))
+}
+
+fn show_delivery(viewer: Viewer, edit tx: Tx) -> Delivery {
+  delivery.list(leaves.in_order(edit tx, viewer.volume), captures.all_shots(edit tx, viewer.volume))
 }
