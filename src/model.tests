@@ -495,8 +495,21 @@ fn Model.compare_book(self, book: Reply) {
   })
 }
 
+// Every image in these steps ends in .tif.
+fn Model.compare_delivery(self, delivery: Reply) {
+  labels = @labels()
+  var files = List<Text>()
+  for at, surface in @surfaces() {
+    photo = @shown(surface) else continue
+    files.push("{"{at + 1}".pad_start(5, '0')}.tif {photo.image} {labels[at]}")
+  }
+
+  expect museum.rows(delivery, "files", ["name", "image", "label"]) == files
+}
+
 fn Model.compare(self, desk: Desk) {
   @compare_book(desk.get(""))
+  @compare_delivery(desk.get("/delivery"))
 
   labels = @labels()
   var to_shoot = List<Text>(), waiting = List<Text>()
