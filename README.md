@@ -78,14 +78,16 @@ The rest are under `/volumes/:volume`.
 - A volume holds up to 5,000 leaves, 50,000 captures, 5,000 contents entries and 32 MB of transcriptions, at up to 100 KB a side. Sessions and volumes have no limit. A request's body may have 1 MiB, or 64 MiB for a run.
 
 ## What's proved, and what isn't
-**Proved,** of the functions that turn a volume's rows into the book and the shooting list:
-- Neither panics, at any size that the quotas allow. The book is made exactly if each entry's ends are on leaves that are in it, which the database keeps.
+**Proved,** of the functions that turn a volume's rows into the book, the shooting list and the delivery list:
+- None of them panics, at any size that the quotas allow. The book is made exactly if each entry's ends are on leaves that are in it, which the database keeps.
 - The book has the leaves that don't await a merge. Each gives its front and then its back, and no capture or lack of one affects a position or a label.
 - Each numbered side, front or back, follows the one before it, so nothing is skipped or repeated between restarts. A folio's two sides share a number. An Arabic or folio label spells its side's number.
 - A page shows the pinned or latest of its own side's accepted, merged captures, if it has any. So it never shows a rejected one. Its status is the one that fits that side's captures.
 - A page has its own side's transcription, whichever capture it shows.
 - A contents entry has the current positions and labels of its two sides. Each is listed once, in reading order, with a part before the chapters inside it.
 - Every side with no accepted, merged capture is on the shooting list, even a found leaf's. `to_shoot` has just the book's sides with no captures but rejected ones, and `waiting` has the rest of those with no picture. Both list each page once, in order, with its position, label and status.
+- The delivery list has a file for just the pages that show a picture, in their order, with that picture and the page's label. Its name is the page's position and then the image's ending, so a missing shot renames no other file.
+- At any size that the quotas allow, each file's name sorts after all those before it, byte by byte. So no two are the same.
 
 These proofs start at the rows that were loaded, and stop before the JSON. They don't cover running out of time or memory.
 
@@ -110,4 +112,4 @@ These proofs start at the rows that were loaded, and stop before the JSON. They 
 
 **Only tested:** the SQL that loads the rows, and that each change does what was asked. That includes where an insertion puts its leaves and that the others keep their order, which sessions a merge takes, that a fold's work lands on the leaf that was named, and that a fold overwrites no text and leaves other entries alone. So are the JSON, the spelling of Roman numerals (every one that a book can have), who may call each route, that a revoked token's writes are refused, retries, races and quotas.
 
-src/model.tests makes every kind of change to a volume at random. After each, it compares the book and the shooting list with a plain model's, and checks that a second volume's rows are as they were. test/largest.py times the requests about a volume that's at every limit, and test/long_runs.py times the longest runs and ranges.
+src/model.tests makes every kind of change to a volume at random. After each, it compares the book, the shooting list and the delivery list with a plain model's, and checks that a second volume's rows are as they were. test/largest.py times the requests about a volume that's at every limit, test/long_runs.py times the longest runs and ranges, and test/delivery.py the longest delivery list.
