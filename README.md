@@ -78,28 +78,33 @@ The rest are under `/volumes/:volume`.
 - A volume holds up to 5,000 leaves, 50,000 captures, 5,000 contents entries and 32 MB of transcriptions, at up to 100 KB a side. Sessions and volumes have no limit. A request's body may have 1 MiB, or 64 MiB for a run.
 
 ## What's proved, and what isn't
-**Proved,** of the functions that turn a volume's rows into the book, the shooting list and the delivery list:
-- None of them panics, at any size that the quotas allow. The book is made exactly if each entry's ends are on leaves that are in it, which the database keeps.
+The proofs are about the functions that work out each answer from a volume's leaves, captures, transcriptions and entries. Loading those and passing them in is only tested, and that includes telling which leaves and captures belong to a merged session. Storing an answer or sending it as JSON is only tested too. No proof covers running out of time or memory.
+
+**Proved of the book, the shooting list and the delivery list:**
+- Working them out never panics, at any size that the quotas allow. The book only fails if a contents entry starts or ends outside it, which the database forbids.
 - The book has the leaves that don't await a merge. Each gives its front and then its back, and no capture or lack of one affects a position or a label.
-- Each numbered side, front or back, follows the one before it, so nothing is skipped or repeated between restarts. A folio's two sides share a number. An Arabic or folio label spells its side's number.
+- No page number is skipped or repeated between restarts, except that a folio's two sides share one. An Arabic or folio label spells its side's number.
 - A page shows the pinned or latest of its own side's accepted, merged captures, if it has any. So it never shows a rejected one. Its status is the one that fits that side's captures.
 - A page has its own side's transcription, whichever capture it shows.
 - A contents entry has the current positions and labels of its two sides. Each is listed once, in reading order, with a part before the chapters inside it.
-- Every side with no accepted, merged capture is on the shooting list, even a found leaf's. `to_shoot` has just the book's sides with no captures but rejected ones, and `waiting` has the rest of those with no picture. Both list each page once, in order, with its position, label and status.
+- Every side with no accepted, merged capture is on the shooting list, even a found leaf's. `to_shoot` has just the pages that were never shot, or whose captures were all rejected. `waiting` has the other pages with no picture. Both list each page once, in order, with its position, label and status.
 - The delivery list has a file for just the pages that show a picture, in their order, with that picture and the page's label. Its name is the page's position and then the image's ending, so a missing shot renames no other file.
 - At any size that the quotas allow, each file's name sorts after all those before it, byte by byte. So no two are the same.
 
-These proofs start at the rows that were loaded, and stop before the JSON. They don't cover running out of time or memory.
+**Proved of what each route can write,** trusting that src/access.stet hands out the tables in no other way:
+- A transcription or a contents entry can only be written by its own routes, or by a fold. So shooting, shifting, reviewing, inserting, renumbering and merging can't change either.
+- A run, a shift or the acceptance of a range can't write a leaf or a session, so it changes no label.
+- Only the shift route can declare a shift to the database.
 
-**Proved of the changes:**
-- Only the routes that edit a transcription or an entry, and a fold, get that table to write to. So shooting, shifting, reviewing, inserting, renumbering and merging can't change either. This trusts that src/access.stet hands those tables out in no other way, and says nothing of what the allowed statements do.
-- The numbering that's chosen for a fold loses no restart or plate, and of several new leaves only the first restarts. Storing those is only tested.
-- On the same trust, a run, a shift or the acceptance of a range can't write a leaf or a session, so it changes no label. No other route can declare a shift to the database.
-- Given a session's sides, a run's images are placed in order, each at its own item's step. That's refused exactly if an image would be off the book.
-- Given those sides, with none twice, and captures that are on them, a shift moves each by the same number of sides. That's refused exactly if one would be off the book, and shifting straight back puts each on its old side. A pin is dropped just if it lands on a side that's given as pinned already. Finding the range and those pins, and storing a run or a pin, are only tested.
-- A session's sides are the fronts and backs of just the book's leaves and those that it found. That the leaves keep their order is only tested.
+**Proved of folds, insertions, runs and shifts:**
+- If either leaf of a fold is a plate or restarts the numbering, the kept leaf takes that numbering, or the fold is refused.
+- Of several leaves inserted together, only the first restarts.
+- A session's sides are the fronts and backs of just the book's leaves and those that it found. That each comes once, in the leaves' order, is only tested, and the rules below rely on it.
+- A run's items are placed in order, `step` sides apart, and a `null` leaves its side unshot. It's `off_the_book` exactly if an image would land outside the session's sides. That it starts on `first` is only tested.
+- A shift moves each capture by the same number of sides, and shifting straight back puts each on its old side. It's `off_the_book` exactly if one would land outside the session's sides. Finding the range's captures is only tested.
+- A shifted capture keeps its pin, unless a capture that isn't moving is pinned where it lands. Finding those other pins is only tested.
 
-**Proved of the preview:** the rows that it lays out differ from the book's only in that this session is merged and its pending captures are accepted. That the real acceptance and merge then give the same book is only tested.
+**Proved of the preview:** it treats this session as merged and its pending captures as accepted, and takes every other leaf and capture as it is. That the real acceptance and merge then give the same book is only tested.
 
 **Checked by the database at each commit,** whoever writes:
 - A side has at most one pin and one transcription, and a pinned capture is accepted. A rejection and a merge are final, and no capture is deleted.
@@ -110,6 +115,6 @@ These proofs start at the rows that were loaded, and stop before the JSON. They 
 - An entry isn't deleted while it ends on a leaf that's being folded. The statement that moves that end keeps both faces, and any end that's on another leaf.
 - A folded leaf's transcription is only dropped if the volume is left with the same text on the same face of another leaf.
 
-**Only tested:** the SQL that loads the rows, and that each change does what was asked. That includes where an insertion puts its leaves and that the others keep their order, which sessions a merge takes, that a fold's work lands on the leaf that was named, and that a fold overwrites no text and leaves other entries alone. So are the JSON, the spelling of Roman numerals (every one that a book can have), who may call each route, that a revoked token's writes are refused, retries, races and quotas.
+**Also only tested:** that each change does what was asked. That includes where an insertion puts its leaves and that the others keep their order, which sessions a merge takes, that a fold's work lands on the leaf that was named, and that a fold overwrites no text and leaves other entries alone. So are the spelling of Roman numerals (every one that a book can have), who may call each route, that a revoked token's writes are refused, retries, races and quotas.
 
 src/model.tests makes every kind of change to a volume at random. After each, it compares the book, the shooting list and the delivery list with a plain model's, and checks that a second volume's rows are as they were. test/largest.py times the requests about a volume that's at every limit, test/long_runs.py times the longest runs and ranges, and test/delivery.py the longest delivery list.
