@@ -5,17 +5,9 @@ import ./museum { Desk, with_server }
 with scenarios
 with Keys, keys.KeyChecks = museum.fake_keys()
 
-// Registers a run from the first front of an unshot book, accepts it and merges its session.
-fn publish_run(desk: Desk, images: [Text?]) {
-  session = desk.open()
-  count = desk.run(session, (1, :front), images).int_at("captures.size")
-  expect desk.accept_range(session, 1, count).status() == 200
-  expect desk.merge([session]).status() == 204
-}
-
 fn monday_book() -> Desk {
   desk = Desk(leaves: 2)
-  publish_run(desk, ["mon/p.tif", "mon/q.tif", "mon/r.tif", "mon/s.tif"])
+  desk.publish_run(["mon/p.tif", "mon/q.tif", "mon/r.tif", "mon/s.tif"])
   desk
 }
 
@@ -79,7 +71,7 @@ test "a found plate is delivered once it's merged, with numbers but no labels" {
 test "a name keeps its image's ending, if that's one to five letters or digits" {
   with_server(() => {
     desk = Desk(leaves: 3)
-    publish_run(desk, [
+    desk.publish_run([
       "a.b.TIFF", "v1.2/scan", "https://pics.example/c.jpg?v=2", "d.", "e.abcdef", "f.iiq16",
     ])
 
@@ -100,7 +92,7 @@ test "an image that's shown on two pages is delivered twice" {
   with_server(() => {
     desk = Desk(leaves: 2)
     _ = desk.number(1, `{"type":"restarts","style":"roman","first":1}`)
-    publish_run(desk, ["p.tif", "spread.tif", "spread.tif", "s.tif"])
+    desk.publish_run(["p.tif", "spread.tif", "spread.tif", "s.tif"])
     expect delivered(desk)
       == "00001.tif p.tif i, 00002.tif spread.tif ii, 00003.tif spread.tif iii, 00004.tif s.tif iv"
   })
@@ -110,7 +102,7 @@ test "a page with no picture has no file, and shifts no later page's name" {
   with_server(() => {
     desk = Desk(leaves: 2)
     expect delivered(desk) == ""
-    publish_run(desk, ["p.tif", none, "r.tif", "s.tif"])
+    desk.publish_run(["p.tif", none, "r.tif", "s.tif"])
     expect delivered(desk) == "00001.tif p.tif 1, 00003.tif r.tif 3, 00004.tif s.tif 4"
     _ = desk.reject(1)
     expect delivered(desk) == "00003.tif r.tif 3, 00004.tif s.tif 4"

@@ -66,6 +66,8 @@ pub fn Desk.new(leaves: Int) -> Desk {
 
 pub fn Desk.get(self, path: Str) -> Reply { @curator.get("{@path}{path}") }
 
+pub fn refusal(reply: Reply) -> Text { "{reply.status()} {reply.text_at("code")}" }
+
 // A field, which may be nested as in "side.leaf". A null is "-".
 fn cell(item: json.Node, field: Str) -> Text {
   (outer, inner) = field.cut('.')
@@ -155,6 +157,21 @@ pub fn Desk.publish(self, leaf: Int, face: Face) {
   session = @open()
   expect @accept(@shoot(session, leaf, face).int_at("id")).status() == 204
   expect @merge([session]).status() == 204
+}
+
+// The same for a run from the front of leaf 1.
+pub fn Desk.publish_run(self, images: [Text?]) {
+  (session, count) = (@open(), images.count(image => image is not none))
+  first = @run(session, (1, :front), images).int_at("captures.0")
+  expect @accept_range(session, first, first + count - 1).int_at("accepted") == count
+  expect @merge([session]).status() == 204
+}
+
+// Two leaves that show p, q, r and s, which are session 1's captures 1 to 4.
+pub fn small_book() -> Desk {
+  desk = Desk(leaves: 2)
+  desk.publish_run(["p", "q", "r", "s"])
+  desk
 }
 
 pub fn Desk.transcribe(self, leaf: Int, face: Face, text: Str) -> Reply {

@@ -2,7 +2,7 @@ import keys
 import tasks
 import server/scenarios
 import server/test_db
-import ./museum { Desk, with_server }
+import ./museum { Desk, refusal, with_server }
 
 with scenarios
 with Keys, keys.KeyChecks = museum.fake_keys()
@@ -13,8 +13,6 @@ fn placed(desk: Desk) -> Text {
 }
 
 fn verdicts(desk: Desk) -> Text { desk.column("/captures", "items", "verdict") }
-
-fn refusal(reply: scenarios.Reply) -> Text { "{reply.status()} {reply.text_at("code")}" }
 
 test "a run's images go on one side after another, and a null leaves its side unshot" {
   with_server(() => {
@@ -105,15 +103,6 @@ test "accepting a range takes just its own session's pending captures" {
   })
 }
 
-// Registers these from the first front in a new session, and accepts and merges them.
-fn publish_run(desk: Desk, images: [Text]) {
-  session = desk.open()
-  first = desk.run(session, (1, :front), images.map(image => some(image))).int_at("captures.0")
-  expect desk.accept_range(session, first, first + images.size - 1).int_at("accepted")
-    == images.size
-  expect desk.merge([session]).status() == 204
-}
-
 fn pins() -> Text {
   test_db.rows("select image from capture where is_pinned order by id")
     .map(row => row[0] else "-")
@@ -125,7 +114,7 @@ test "one shift mends a skipped side, and leaves the labels, transcriptions and 
     desk = Desk(leaves: 300)
     _ = desk.transcribe(50, :back, "Rosa")
     _ = desk.add_entry("Herbs", (41, :back), (60, :front))
-    publish_run(desk, List.filled_by(599, at => "{at + 1}.tif"))
+    desk.publish_run(List.filled_by(599, at => "{at + 1}.tif"))
     before = desk.get("")
 
     reply = desk.shift(1, 82, 599, by: 1)
@@ -155,8 +144,7 @@ test "a shifted capture keeps its pin, unless one that stays is pinned where it 
   ]
   (pinned, shown, kept) = cases[each(0..3)]
   with_server(() => {
-    desk = Desk(leaves: 2)
-    publish_run(desk, ["p", "q", "r", "s"])
+    desk = museum.small_book()
     for id in pinned { _ = desk.pin(id) }
     expect desk.shift(1, 3, 4, by: -1).int_at("moved") == 2
     expect desk.pages("capture.image") == shown and pins() == kept
@@ -199,7 +187,7 @@ test "a shift follows its session's present sides, and changes nothing else of a
 test "a refused shift changes nothing" {
   with_server(() => {
     desk = Desk(leaves: 2)
-    publish_run(desk, ["p", "q", "r"])
+    desk.publish_run(["p", "q", "r"])
     desk.publish(2, :back)
     _ = desk.pin(2)
     stored = museum.first_volume_rows()
@@ -233,7 +221,7 @@ test "shifts that race each other and a fold take turns" {
   set_time_limit(5m)
   with_server(() => {
     desk = Desk(leaves: 3)
-    publish_run(desk, ["p", "q"])
+    desk.publish_run(["p", "q"])
     for id in 1..=2 { _ = desk.pin(id) }
     statuses = simulate(only: [], () => tasks.map_index(3, i => {
       if i == 0 { desk.fold(3, into: 2).status() } else { desk.shift(1, 1, 2, by: 1).status() }
