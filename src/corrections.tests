@@ -40,6 +40,36 @@ test "folding a doubled leaf moves its captures, transcriptions, chapters and nu
   })
 }
 
+test "clearing away a mistaken leaf doesn't relabel the book" {
+  numbering = each(`{"type":"unnumbered"}`, `{"type":"restarts","style":"roman","first":1}`)
+  with_server(() => {
+    desk = museum.small_book()
+    (book, session) = (desk.get("").body, desk.open())
+    mistake =
+      desk.find_leaf(session, `{"after":1,"numbering":` + numbering + "}").int_at("leaves.0")
+    _ = desk.reject(desk.shoot(session, mistake, :front).int_at("id"))
+
+    reply = desk.fold(mistake, into: 1)
+    expect desk.pages("label") == "1 2 3 4" and desk.pages("capture.image") == "p q r s"
+    expect museum.refusal(reply) == "409 numberings_differ"
+    expect desk.column("/shooting-list", "found", "side.leaf") == "{mistake} {mistake}"
+
+    _ = desk.number(mistake, `{"type":"continues"}`)
+    expect desk.fold(mistake, into: 1).status() == 204 and desk.get("").body == book
+    expect desk.get("/shooting-list").body == `{"to_shoot":[],"waiting":[],"found":[]}`
+  })
+}
+
+test "a plate is moved by folding it into a new one, and stays a plate through a later fold" {
+  with_server(() => {
+    desk = Desk(leaves: 3)
+    _ = desk.number(2, `{"type":"unnumbered"}`)
+    _ = desk.insert(`{"numbering":{"type":"unnumbered"}}`)
+    expect desk.fold(2, into: 4).status() == 204 and desk.pages("label") == "1 2 3 4 - -"
+    expect desk.fold(3, into: 4).status() == 204 and desk.pages("label") == "1 2 - -"
+  })
+}
+
 test "a fold that would lose work or reverse a chapter changes nothing" {
   with_server(() => {
     desk = Desk(leaves: 4)
