@@ -70,6 +70,43 @@ test "a plate is moved by folding it into a new one, and stays a plate through a
   })
 }
 
+const numberings: List<Text> = [
+  `{"type":"continues"}`,
+  `{"type":"unnumbered"}`,
+  `{"type":"restarts","style":"roman","first":1}`,
+  `{"type":"restarts","style":"roman","first":2}`,
+  `{"type":"restarts","style":"arabic","first":1}`,
+]
+
+test "whatever two leaves' numberings are, a fold leaves the kept one's alone" {
+  set_time_limit(2m)
+  are_found = each(false, true)
+  with_server(() => {
+    desk = Desk(leaves: 0)
+    session = desk.open()
+    for double in numberings {
+      for kept in numberings {
+        ids = [double, kept].map(numbering => {
+          body = `{"numbering":` + numbering + "}"
+          (if are_found { desk.find_leaf(session, body) } else { desk.insert(body) }).int_at(
+            "leaves.0"
+          )
+        })
+
+        (stored, reply) = (museum.first_volume_rows(), desk.fold(ids[0], into: ids[1]))
+        listed = desk.get("/leaves")
+        expect listed.json_at("items.{listed.int_at("items.size") - 1}.numbering") == kept
+        if double == `{"type":"continues"}` or double == kept {
+          expect reply.status() == 204
+        } else {
+          expect museum.refusal(reply) == "409 numberings_differ"
+          expect museum.first_volume_rows() == stored
+        }
+      }
+    }
+  })
+}
+
 test "a fold that would lose work or reverse a chapter changes nothing" {
   with_server(() => {
     desk = Desk(leaves: 4)

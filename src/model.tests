@@ -165,11 +165,9 @@ fn Model.shifted(self, range: Range, distance: Int) -> Model? {
 fn Model.folded(self, from: Int, into: Int) -> Model? {
   (double, kept) = (@sheets[from], @sheets[into])
   if not @is_bound(kept) and kept.found_in != double.found_in { return none }
+  if not [:continues, kept.count].has(double.count) { return none }
 
   var next = copy self
-  counts = [kept.count, double.count].filter(count => count is not :continues)
-  if counts is [a, b] and a != b { return none }
-  next.sheets[into].count = counts.first() else :continues
   for face, moved in double.surfaces {
     edit surface = next.sheets[into].surfaces[face]
     if surface.text is some(a) and moved.text is some(b) and a != b { return none }
