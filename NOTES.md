@@ -16,6 +16,7 @@
 10. The preview is exactly the book that I'd get by accepting the session's pending captures and merging it.
 11. The delivery list has just the pictures that the book shows, in the book's order.
 12. No two files of a delivery have the same name, and sorting the names gives the reading order.
+13. A fold never changes the kept leaf's numbering.
 
 ## Other rules
 - A session is a batch of work on one volume. Its captures, and any leaves that it found, stay out of the book until a curator merges it.
@@ -32,8 +33,7 @@
 - A restart stays with its leaf, so a leaf inserted just before it continues the earlier numbering. Of several leaves inserted together, only the first restarts.
 - Contents entries may nest and overlap. A leaf inserted between two chapters belongs to neither until a curator extends one.
 - A leaf can't be removed if it has a capture (even a rejected one), a transcription, an entry's end or a restart. Fold it instead.
-- To move a leaf, insert a new one at the right place, and fold the old one into it.
-- A fold is refused if a face has two different transcriptions, if the leaves' numberings differ and neither just continues, or if a chapter would run backward. Where both leaves have a pin, the kept leaf's stands.
+- A fold is also refused if a face has two different transcriptions, or if a chapter would run backward. Where both leaves have a pin, the kept leaf's stands.
 - A leaf can only be folded into one that's in the book, or that awaits the same session.
 - A run's `first` has to be one of the session's sides, even if its first item is null. A run that's both off the book and over the quota gets `off_the_book`.
 - A range with an end that isn't the session's gets 404, even if it also runs backward.

@@ -70,12 +70,17 @@ The rest are under `/volumes/:volume`.
 - A **range** is a session's captures from the id `from` to the id `to`, both included. The session may be open or merged.
 - A **shift** moves each capture of a range, even a rejected one, `by` that many of its session's sides, from -10,000 to 10,000 but not 0. Each keeps its pin, unless a capture that isn't moving is pinned where it lands.
 - A **numbering** is `{"type": "continues"}`, `{"type": "unnumbered"}` for a plate, or `{"type": "restarts", "style": "roman", "first": 1}`. The styles are `arabic` (1, 2), `roman` (i, ii) and `folio` (1r, 1v). A book starts at Arabic 1.
+- A **fold** never changes the kept leaf's numbering. It gets 409 `numberings_differ` unless the folded leaf is `continues`, or has exactly the kept leaf's numbering.
 - A **page** has a `position`, `side`, `label`, `status`, `capture` and `transcription`. Of its side's accepted captures in merged sessions, it shows the pinned one, or else the one registered last. Its status is `never_shot`, `all_rejected`, `awaiting_review`, `awaiting_merge` or `ready`.
 - On the shooting list, a side of the book has its page's `position`, `side`, `label` and `status`. A found leaf isn't in the book yet, so each of its sides has a `side`, a `status` and `awaits_session`.
 - A delivered **file** has its capture's `image` and its page's `label`, which is null for a plate. Its `name`, such as `00003.tif`, is the page's position in five digits and then the image's ending, if it has one. An ending is a final dot and one to five ASCII letters or digits. A page with no picture has no file, and its number is skipped.
 - Accounts, volumes, sessions and captures are listed as `{items, next}`. Pass `next` as `?after=` for more.
 - To retry a write safely, send an `Idempotency-Key` header. A request for a token ignores it, and makes a new one each time. An error is `{error, code?}`.
 - A volume holds up to 5,000 leaves, 50,000 captures, 5,000 contents entries and 32 MB of transcriptions, at up to 100 KB a side. Sessions and volumes have no limit. A request's body may have 1 MiB, or 64 MiB for a run.
+
+## Correcting a book
+- **To clear a mistaken leaf,** remove it. If that gets 409 `leaf_in_use`, set it to `continues`, and fold it into a leaf of the book. A fold brings the leaf's work along, so first reject its captures, delete its transcriptions, and take any chapter's end off it.
+- **To move a leaf,** insert a new one at the right place, and fold the old one into it. For a plate or a restarting leaf, insert the new one with the same `numbering`.
 
 ## What's proved, and what isn't
 The proofs are about the functions that work out each answer from a volume's leaves, captures, transcriptions and entries. Loading those and passing them in is only tested, and that includes telling which leaves and captures belong to a merged session. Storing an answer or sending it as JSON is only tested too. No proof covers running out of time or memory.
@@ -97,7 +102,7 @@ The proofs are about the functions that work out each answer from a volume's lea
 - Only the shift route can declare a shift to the database.
 
 **Proved of folds, insertions, runs and shifts:**
-- If either leaf of a fold is a plate or restarts the numbering, the kept leaf takes that numbering, or the fold is refused.
+- A fold's numberings differ exactly if the folded leaf is a plate or a restart, and the kept leaf isn't the same. That the kept leaf's numbering is left alone is only tested.
 - Of several leaves inserted together, only the first restarts.
 - A session's sides are the fronts and backs of just the book's leaves and those that it found. That each comes once, in the leaves' order, is only tested, and the rules below rely on it.
 - A run's items are placed in order, `step` sides apart, and a `null` leaves its side unshot. It's `off_the_book` exactly if an image would land outside the session's sides. That it starts on `first` is only tested.

@@ -49,24 +49,19 @@ fn fold(curator: Curator, edit tx: Tx, leaf: Id<Leaves>, wanted: Fold) {
     fail leaves.not_merged()
   }
 
-  numbering = json.AsText(joined_numbering(double.numbering, kept.numbering))
-  tx.execute("update {volume.leaves()} set numbering = {numbering} where id = {kept.id}")
+  check_numberings(double.numbering, kept.numbering)
   move_transcriptions(edit tx, volume, double.id, kept.id)
   move_captures(edit tx, volume, double.id, kept.id)
   move_entries(edit tx, volume, double.id, kept.id)
   tx.execute("delete from {volume.leaves()} where id = {double.id}")
 }
 
-fn joined_numbering(double: Numbering, kept: Numbering) -> Numbering {
-  // A fold never loses a restart or a plate, and never makes one up.
-  claim fails == (double is not :continues and kept is not :continues and double != kept)
-  claim if succeeds { result == double or result == kept }
-  claim if succeeds {
-    every given in [double, kept] { given is :continues or given == result }
-  }
+// The kept leaf's numbering stands, since the double may be a mistake.
+fn check_numberings(double: Numbering, kept: Numbering) {
+  // A fold never loses a restart or a plate, and isn't refused here for anything else.
+  claim fails == (double is :unnumbered | :restarts(_) and double != kept)
 
-  if kept is :continues { return double }
-  if double is :continues or double == kept { return kept }
+  if double is :continues or double == kept { return }
   fail error.conflict("The two leaves are numbered differently.", code: "numberings_differ")
 }
 

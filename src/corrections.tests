@@ -20,7 +20,7 @@ test "only a leaf that nothing depends on can be removed" {
   })
 }
 
-test "folding a doubled leaf moves its captures, transcriptions, chapters and numbering" {
+test "folding a doubled leaf moves its captures, transcriptions and chapters" {
   with_server(() => {
     desk = Desk(leaves: 3)
     for leaf in [2, 1] { desk.publish(leaf, :front) }
@@ -29,7 +29,7 @@ test "folding a doubled leaf moves its captures, transcriptions, chapters and nu
     for leaf in [1, 2] { _ = desk.transcribe(leaf, :front, "Rosa") }
     _ = desk.transcribe(1, :back, "Viola")
     _ = desk.add_entry("Herbs", (1, :front), (1, :back))
-    _ = desk.number(1, `{"type":"restarts","style":"folio"}`)
+    for leaf in [1, 2] { _ = desk.number(leaf, `{"type":"restarts","style":"folio"}`) }
 
     expect desk.fold(1, into: 2).status() == 204
     expect desk.pages("side.leaf") == "2 2 3 3" and desk.pages("label") == "1r 1v 2r 2v"
