@@ -115,7 +115,7 @@ pub fn Desk.shoot(self, session: Int, leaf: Int, face: Face) -> Reply {
   @operator.post("{@path}/sessions/{session}/captures", body.finish())
 }
 
-data Run is json.Json { first: Side, images: List<Text?>, step: Int? }
+data Run is json.Json { first: Side, images: List<Text?>, step: Int?, last: Side? }
 
 pub fn Desk.run(
   self,
@@ -123,8 +123,9 @@ pub fn Desk.run(
   first: (Int, Face),
   images: [Text?],
   step: Int? = none,
+  last: (Int, Face)? = none,
 ) -> Reply {
-  body = json.encode(Run { first: side(first.0, first.1), images, step })
+  body = json.encode(Run { first: side(first.0, first.1), images, step, last: last.map(end => side(end.0, end.1)) })
   @operator.post("{@path}/sessions/{session}/runs", body)
 }
 

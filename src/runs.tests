@@ -77,6 +77,41 @@ test "a run needs an open session, and passes over the leaves that await another
   })
 }
 
+test "a run that names its last side is refused while a leaf is doubled" {
+  with_server(() => {
+    desk = Desk(leaves: 2)
+    for _ in 0..2 { _ = desk.find_leaf(desk.open(), `{"after":1}`) }
+    _ = desk.merge([1])
+    images: List<Text?> = ["p", "q", "x", "y", "r", "s"]
+    reply = desk.run(2, (1, :front), images, last: (2, :back))
+    expect placed(desk) == "" and reply.status() == 409
+    expect reply.text_at("code") == "run_ends_elsewhere"
+
+    _ = desk.fold(4, into: 3)
+    expect desk.run(2, (1, :front), images, last: (2, :back)).status() == 201
+    _ = (desk.accept_range(2, 1, 6), desk.merge([2]))
+    expect desk.pages("capture.image") == "p q x y r s"
+  })
+}
+
+test "a run's last side is that of its final item, even if that's null" {
+  with_server(() => {
+    desk = Desk(leaves: 2)
+    session = desk.open()
+    expect refusal(desk.run(session, (2, :back), ["s", none], -2, last: (2, :back)))
+      == "409 run_ends_elsewhere"
+    expect refusal(desk.run(session, (2, :front), ["p", "q", "r"], last: (2, :back)))
+      == "409 off_the_book"
+    expect refusal(desk.run(session, (2, :front), ["p", "q", none], last: (2, :back)))
+      == "409 run_ends_elsewhere"
+    expect placed(desk) == ""
+
+    expect desk.run(session, (2, :back), ["s", none], -2, last: (1, :back)).status() == 201
+    expect desk.run(session, (2, :front), ["p", "q", none]).status() == 201
+    expect placed(desk) == "s 2 back, p 2 front, q 2 back"
+  })
+}
+
 test "accepting a range takes just its own session's pending captures" {
   with_server(() => {
     desk = Desk(leaves: 2)
