@@ -41,9 +41,23 @@ fn side_at(sides: [Side], at: Int) -> Side { sides.get(at) else fail OffTheBook 
 
 pub type Step = Int where -2 <= it <= 2 and it != 0, "must be 1, -1, 2 or -2"
 
-// Gives each of a run's images its side. An item that's none needs no side.
-pub fn place_run<T: Copy>(sides: [Side], start: Size, step: Step, items: [T?]) -> List<(Side, T)> {
-  claim succeeds == every at, item in items { item is none or 0 <= start + at * step < sides.size }
+// Gives each of a run's images its side. An item that's none needs no side, unless it's the final
+// one and `last` names it.
+pub fn place_run<T: Copy>(
+  sides: [Side],
+  start: Size,
+  step: Step,
+  items: [T?],
+  last: Side?,
+) -> List<(Side, T)> {
+  claim (fails OffTheBook) == any at, item in items {
+    item is not none and not (0 <= start + at * step < sides.size)
+  }
+
+  // A run that names its last side ends there, and one that does is only refused as above.
+  claim if not (fails OffTheBook) {
+    succeeds == (last is none or sides.get(start + (items.size - 1) * step) == last)
+  }
 
   // The images keep their order, and a null doesn't shift those after it.
   claim if succeeds { result.size == items.count(item => item is not none) }

@@ -215,6 +215,11 @@ fn expect_done_if(is_allowed: Bool, reply: Reply, status: Int = 204) -> Bool {
   is_allowed
 }
 
+fn expect_refused(reply: Reply, code: Str) -> Bool {
+  expect reply.status() == 409 and reply.text_at("code") == code
+  false
+}
+
 fn any_count(edit rng: random.Rng) -> Count {
   match rng.below(5) {
     0 => :unnumbered
@@ -350,9 +355,18 @@ fn Model.run(edit self, desk: Desk, first: (Int, Face), edit rng: random.Rng) ->
   }
 
   if rng.below(4) == 0 { images.push(none) }
-  reply = desk.run(session, (@sheets[first.0].id, first.1), images, step)
+  end = @turn(session, first, step * (images.size - 1))
+  last: (Int, Face)? = match rng.below(4) {
+    0 => (rng.below(@sheets.size), Face.all[rng.below(2)])
+    1 => end
+    else => none
+  }
+
+  named = last.map(((at, face)) => (@sheets[at].id, face))
+  reply = desk.run(session, (@sheets[first.0].id, first.1), images, step, named)
   if not @can_shoot(session, @sheets[first.0]) { return expect_done_if(false, reply) }
-  if landings.any(((side, _)) => side is none) { return expect_done_if(false, reply) }
+  if landings.any(((side, _)) => side is none) { return expect_refused(reply, "off_the_book") }
+  if last is not none and last != end { return expect_refused(reply, "run_ends_elsewhere") }
 
   expect reply.int_at("captures.size") == landings.size
   for i, (side, image) in landings {

@@ -43,7 +43,7 @@ type Images = List<Image?>
   where it.size <= 10_000 and it.any(item => item is not none),
     "must have at most 10000 items, and at least one image"
 
-data NewRun is Json { first: Side, images: Images, step: Step = 1 }
+data NewRun is Json { first: Side, images: Images, step: Step = 1, last: Side? = none }
 data Registered is Json { captures: List<Id<Captures>> }
 
 fn register(
@@ -56,7 +56,10 @@ fn register(
   captures.check_can_shoot(edit tx, volume, session, run.first)
   sides = alignment.sides_of(alignment.leaves_of(session, leaves.in_order(edit tx, volume.id)))
   start = sides.find(run.first) else panic("a session can only shoot its own sides")
-  placed = alignment.place_run(sides, start, run.step, run.images) catch _ { fail off_the_book() }
+  placed = alignment.place_run(sides, start, run.step, run.images, run.last) catch _ {
+    fail off_the_book()
+  }
+
   Created(Registered { captures: captures.register_all(edit tx, volume, session, placed) })
 }
 
