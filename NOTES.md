@@ -17,6 +17,7 @@
 11. The delivery list has just the pictures that the book shows, in the book's order.
 12. No two files of a delivery have the same name, and sorting the names gives the reading order.
 13. A fold never changes the kept leaf's numbering.
+14. A run that names its last side ends there, or registers nothing.
 
 ## Other rules
 - A session is a batch of work on one volume. Its captures, and any leaves that it found, stay out of the book until a curator merges it.
@@ -35,7 +36,7 @@
 - A leaf can't be removed if it has a capture (even a rejected one), a transcription, an entry's end or a restart. Fold it instead.
 - A fold is also refused if a face has two different transcriptions, or if a chapter would run backward. Where both leaves have a pin, the kept leaf's stands.
 - A leaf can only be folded into one that's in the book, or that awaits the same session.
-- A run's `first` has to be one of the session's sides, even if its first item is null. A run that's both off the book and over the quota gets `off_the_book`.
+- A run's `first` has to be one of the session's sides, even if its first item is null. After that, its refusals come in the order `off_the_book`, `run_ends_elsewhere`, `volume_full`. A `last` of null is the same as none.
 - A range with an end that isn't the session's gets 404, even if it also runs backward.
 - A shift counts the session's sides as they are now, including leaves that were added since the captures were registered. Shifting back doesn't restore a pin that was lost.
 - A delivered file's number is its page's position. So shooting or rejecting one page renames no other's file, but adding or removing a leaf renames those after it.

@@ -50,7 +50,7 @@ The rest are under `/volumes/:volume`.
 | `POST /sessions` | operator | `{name}` |
 | `POST /sessions/:session/leaves` | operator | As `POST /leaves`, but they join the book at the merge |
 | `POST /sessions/:session/captures` | operator | `{side, image}`, where `image` is a path or a URL |
-| `POST /sessions/:session/runs` | operator | `{first, images, step?}`. Registers a run, and gives `{captures: [id, …]}` |
+| `POST /sessions/:session/runs` | operator | `{first, images, step?, last?}`. Registers a run, and gives `{captures: [id, …]}` |
 | `POST /sessions/:session/accept` | reviewer | `{from, to}`. Accepts that range's pending captures, and gives `{accepted: n}` |
 | `POST /sessions/:session/shift` | reviewer | `{from, to, by}`. Shifts that range, and gives `{moved: n}` |
 | `POST /captures/:capture/accept` | reviewer | |
@@ -67,6 +67,7 @@ The rest are under `/volumes/:volume`.
 - A **side** is `{"leaf": 3, "face": "front"}`, or `"back"`. A leaf's id never changes.
 - A **session's sides** are the front and then the back of each leaf that's in the book or that it found, in the leaves' present order. A capture that would land outside them gets 409 `off_the_book`.
 - A **run** has up to 10,000 items, and at least one image. The first item goes on the side `first`, and each later one `step` of the session's sides further on. That's 1 (the default), -1, 2 or -2. A `null` leaves its side unshot.
+- A run's **`last`** is the side of its final item, even if that's `null`. If the item falls anywhere else, or `last` isn't one of the session's sides, the run gets 409 `run_ends_elsewhere`. Without `last`, a leaf that was entered twice goes unnoticed, and the pictures after it land on the wrong leaves.
 - A **range** is a session's captures from the id `from` to the id `to`, both included. The session may be open or merged.
 - A **shift** moves each capture of a range, even a rejected one, `by` that many of its session's sides, from -10,000 to 10,000 but not 0. Each keeps its pin, unless a capture that isn't moving is pinned where it lands.
 - A **numbering** is `{"type": "continues"}`, `{"type": "unnumbered"}` for a plate, or `{"type": "restarts", "style": "roman", "first": 1}`. The styles are `arabic` (1, 2), `roman` (i, ii) and `folio` (1r, 1v). A book starts at Arabic 1.
@@ -105,7 +106,7 @@ The proofs are about the functions that work out each answer from a volume's lea
 - A fold's numberings differ exactly if the folded leaf is a plate or a restart, and the kept leaf isn't the same. That the kept leaf's numbering is left alone is only tested.
 - Of several leaves inserted together, only the first restarts.
 - A session's sides are the fronts and backs of just the book's leaves and those that it found. That each comes once, in the leaves' order, is only tested, and the rules below rely on it.
-- A run's items are placed in order, `step` sides apart, and a `null` leaves its side unshot. It's `off_the_book` exactly if an image would land outside the session's sides. That it starts on `first` is only tested.
+- A run's items are placed in order, `step` sides apart, and a `null` leaves its side unshot. It's `off_the_book` exactly if an image would land outside the session's sides. Otherwise it's `run_ends_elsewhere` exactly if it names a `last` that its final item doesn't fall on. That it starts on `first` is only tested.
 - A shift moves each capture by the same number of sides, and shifting straight back puts each on its old side. It's `off_the_book` exactly if one would land outside the session's sides. Finding the range's captures is only tested.
 - A shifted capture keeps its pin, unless a capture that isn't moving is pinned where it lands. Finding those other pins is only tested.
 

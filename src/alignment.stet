@@ -6,6 +6,7 @@ import ./pages { Leaf }
 import ./sides { Side }
 
 pub data OffTheBook {}
+pub data EndsElsewhere {}
 
 // The book's leaves and those that this session found.
 pub fn leaves_of(session: Id<Sessions>, leaves: [Leaf]) -> List<Id<Leaves>> {
@@ -74,6 +75,10 @@ pub fn place_run<T: Copy>(
     invariant placed.size == items[..at].count(each => each is not none)
 
     if item is some(image) { placed.push((side_at(sides, start + at * step), image)) }
+  }
+
+  if last is not none and sides.get(start + (items.size - 1) * step) != last {
+    fail EndsElsewhere {}
   }
 
   placed

@@ -125,7 +125,13 @@ pub fn Desk.run(
   step: Int? = none,
   last: (Int, Face)? = none,
 ) -> Reply {
-  body = json.encode(Run { first: side(first.0, first.1), images, step, last: last.map(end => side(end.0, end.1)) })
+  body = json.encode(Run {
+    first: side(first.0, first.1),
+    images,
+    step,
+    last: last.map(end => side(end.0, end.1)),
+  })
+
   @operator.post("{@path}/sessions/{session}/runs", body)
 }
 

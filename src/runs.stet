@@ -8,7 +8,7 @@ import server/row
 import server/row_ids { Id }
 import server/verbs { Verbs }
 import ./access { Bearer, BulkOperator, Captures, Locked, Reviewer, Sessions }
-import ./alignment { Distance, Placement, Step }
+import ./alignment { Distance, EndsElsewhere, OffTheBook, Placement, Step }
 import ./captures { Image }
 import ./leaves
 import ./sessions
@@ -56,8 +56,14 @@ fn register(
   captures.check_can_shoot(edit tx, volume, session, run.first)
   sides = alignment.sides_of(alignment.leaves_of(session, leaves.in_order(edit tx, volume.id)))
   start = sides.find(run.first) else panic("a session can only shoot its own sides")
-  placed = alignment.place_run(sides, start, run.step, run.images, run.last) catch _ {
-    fail off_the_book()
+  placed = alignment.place_run(sides, start, run.step, run.images, run.last) catch refusal {
+    fail match refusal {
+      OffTheBook(_) => off_the_book()
+      EndsElsewhere(_) => error.conflict(
+        "The run's final item doesn't fall on its last side.",
+        code: "run_ends_elsewhere",
+      )
+    }
   }
 
   Created(Registered { captures: captures.register_all(edit tx, volume, session, placed) })

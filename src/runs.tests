@@ -112,6 +112,26 @@ test "a run's last side is that of its final item, even if that's null" {
   })
 }
 
+test "a last side that isn't the session's is refused, after the run's other refusals" {
+  with_server(() => {
+    (desk, _) = (Desk(leaves: 1), Desk(leaves: 1))
+    (ours, theirs) = (desk.open(), desk.open())
+    _ = desk.find_leaf(theirs, `{}`)
+
+    // Leaf 2 is another volume's, leaf 3 awaits the other session, and there's no leaf 9.
+    for leaf in [2, 3, 9] {
+      expect refusal(desk.run(ours, (1, :back), ["p", none], last: (leaf, :front)))
+        == "409 run_ends_elsewhere"
+    }
+
+    expect desk.run(ours, (9, :front), ["p"], last: (1, :front)).status() == 404
+    expect refusal(desk.run(ours, (3, :front), ["p"], last: (1, :front))) == "409 leaf_not_merged"
+    _ = desk.merge([ours])
+    expect refusal(desk.run(ours, (1, :back), ["p"], last: (1, :front))) == "409 session_merged"
+    expect placed(desk) == ""
+  })
+}
+
 test "accepting a range takes just its own session's pending captures" {
   with_server(() => {
     desk = Desk(leaves: 2)

@@ -11,8 +11,8 @@ def new_session(leaves):
     return f"{volume}/sessions/{session}", side(first)
 
 
-def register(session, first, images, **options):
-    run = {"first": first, "images": images}
+def register(session, first, images, last=None, **options):
+    run = {"first": first, "images": images, "last": last}
     return call(201, "POST", f"{session}/runs", run, **options)["captures"]
 
 
@@ -32,8 +32,9 @@ def last_run_of_a_volume():
     for count in [10_000, 10_000, 10_000, 9_999]:
         register(session, first, names[:count])
 
-    ids = register(session, first, names, key="last", max_seconds=10)
-    assert register(session, first, names, key="last") == ids
+    last = side(first["leaf"] + 4999, "back")
+    ids = register(session, first, names, last, key="last", max_seconds=10)
+    assert register(session, first, names, last, key="last") == ids
     pictures = [{"id": id, "image": name} for id, name in zip(ids, names)]
     preview = call(200, "GET", f"{session}/preview", max_seconds=10)
     assert [page["capture"] for page in preview["pages"]] == pictures
@@ -47,6 +48,8 @@ def last_run_of_a_volume():
 
     two_more = {"first": first, "images": names[:2]}
     assert call(409, "POST", f"{session}/runs", two_more)["code"] == "volume_full"
+    astray = {**two_more, "last": last}
+    assert call(409, "POST", f"{session}/runs", astray)["code"] == "run_ends_elsewhere"
     assert sql(f"select count(*) from capture where id > {ids[-1]}") == "0"
     register(session, first, [None, "room for one"])
 
