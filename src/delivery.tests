@@ -111,10 +111,30 @@ test "a page with no picture has no file, and shifts no later page's name" {
   })
 }
 
+test "an unfinished book's delivery names its missing pages, but no found leaf's" {
+  with_server(() => {
+    desk = museum.small_book()
+    whole = desk.get("/delivery")
+    expect whole.int_at("files.size") == 4 and whole.json_at("missing") == "[]"
+
+    _ = desk.reject(4)
+    short = desk.get("/delivery")
+    expect short.int_at("files.size") == 3
+    expect short.json_at("missing")
+      == `[{"position":4,"side":{"leaf":2,"face":"back"},"label":"4","status":"all_rejected"}]`
+
+    session = desk.open()
+    _ = (desk.shoot(session, 2, :back), desk.find_leaf(session, `{"after":1}`), desk.reject(1))
+    expect desk.column("/delivery", "files", "name") == "00002 00003"
+    expect museum.rows(desk.get("/delivery"), "missing", ["position", "status"])
+      == ["1 all_rejected", "4 awaiting_review"]
+  })
+}
+
 test "an empty volume has no files, and an unknown volume or caller is refused" {
   with_server(() => {
     desk = Desk(leaves: 0)
-    expect desk.get("/delivery").body == `{"files":[]}`
+    expect desk.get("/delivery").body == `{"files":[],"missing":[]}`
     expect desk.curator.get("/volumes/2/delivery").status() == 404
     expect anonymous().get("{desk.path}/delivery").status() == 401
   })
