@@ -1,12 +1,13 @@
 // The delivery list: which picture to copy to which name, when the book goes out as a folder.
 import json { Json }
 import ./pages { Leaf, Page, max_rows }
+import ./shooting { Gap }
 import ./shots { Shot }
 
 pub data File { name: Text, image: Text, label: Text? }
 pub File is Json { writes_null = true }
 
-pub data Delivery { files: List<File> }
+pub data Delivery { files: List<File>, missing: List<Gap> }
 pub Delivery is Json
 
 // Takes all of a volume's leaves, in order.
@@ -20,10 +21,20 @@ pub fn list(leaves: [Leaf], taken: [Shot]) -> Delivery {
       .filter(page => page.capture is not none),
   )
 
+  claim shooting.are_gaps_of(
+    result.missing,
+    pages.lay_out(leaves.filter(leaf => leaf.awaits_session is none), taken, Map())
+      .filter(page => page.capture is none),
+  )
+
+  // An unfinished book never looks whole: both sides of each of its leaves are accounted for.
+  claim result.files.size + result.missing.size
+    == 2 * leaves.count(leaf => leaf.awaits_session is none)
+
   // No copy overwrites another, and a viewer shows them in order. The quota is 5,000 leaves.
   claim if 2 * leaves.size <= 99_999 { have_rising_names(result.files) }
 
-  Delivery { files: files_of(pages.lay_out(pages.in_book(leaves), taken, Map())) }
+  Delivery { files: files_of(pages.lay_out(pages.in_book(leaves), taken, Map())), missing: [] }
 }
 
 // The files are just these pages' pictures, in the same order.

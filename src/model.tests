@@ -510,13 +510,17 @@ fn Model.compare_book(self, book: Reply) {
 // Every image in these steps ends in .tif.
 fn Model.compare_delivery(self, delivery: Reply) {
   labels = @labels()
-  var files = List<Text>()
+  var files = List<Text>(), missing = List<Text>()
   for at, surface in @surfaces() {
-    photo = @shown(surface) else continue
-    files.push("{"{at + 1}".pad_start(5, '0')}.tif {photo.image} {labels[at]}")
+    if @shown(surface) is some(photo) {
+      files.push("{"{at + 1}".pad_start(5, '0')}.tif {photo.image} {labels[at]}")
+    } else {
+      missing.push("{@page_row(at + 1, labels)} {@status(surface)}")
+    }
   }
 
   expect museum.rows(delivery, "files", ["name", "image", "label"]) == files
+  expect museum.rows(delivery, "missing", page_fields + ["status"]) == missing
 }
 
 fn Model.compare(self, desk: Desk) {

@@ -83,7 +83,7 @@ fn gap_of(page: Page) -> Gap {
 }
 
 // The gaps are just these pages, in the same order.
-spec fn are_gaps_of(listed: [Gap], wanted: [Page]) -> Bool {
+pub spec fn are_gaps_of(listed: [Gap], wanted: [Page]) -> Bool {
   listed.size == wanted.size and every i, page in wanted {
     listed[i].position == page.position
       and listed[i].side == page.side
