@@ -1,8 +1,5 @@
 # Notes
 
-## Open questions
-- **Should a delivery's numbers skip a page that has no picture?** They do today. The ticket has them "count up from 00001", but a viewer shows the files as the book's pages, so closing a gap would break rule 1. With page 2 unshot, the files are 00001, 00003 and 00004, and with page 1 unshot they start at 00002. A viewer that ignores the numbers, and just sorts the files, needs a blank put in each gap.
-
 ## Rules that must always hold
 1. Every leaf has exactly one front and one back, so a missing shot never shifts later pages.
 2. A side shows at most one capture, which is a capture of that side, and never a rejected one.
@@ -14,10 +11,11 @@
 8. A fold and a shift are the only ways for a capture to change side.
 9. No run, shift or acceptance changes a label, a transcription or a chapter.
 10. The preview is exactly the book that I'd get by accepting the session's pending captures and merging it.
-11. The delivery list has just the pictures that the book shows, in the book's order.
+11. A delivery's files are just the pictures that the book shows, in the book's order.
 12. No two files of a delivery have the same name, and sorting the names gives the reading order.
 13. A fold never changes the kept leaf's numbering.
 14. A run that names its last side ends there, or registers nothing.
+15. Every page of the book is in just one of a delivery's two lists.
 
 ## Other rules
 - A session is a batch of work on one volume. Its captures, and any leaves that it found, stay out of the book until a curator merges it.

@@ -41,7 +41,7 @@ The rest are under `/volumes/:volume`.
 | Route | Who | Body or reply |
 |-|-|-|
 | `GET /shooting-list` | anyone | The book's sides `to_shoot`, those `waiting` for a review or a merge, and the sides of `found` leaves |
-| `GET /delivery` | anyone | `{files: [{name, image, label}, …]}`, for each picture that the book shows, in reading order |
+| `GET /delivery` | anyone | `{files, missing}`, each in reading order. A page has a file, `{name, image, label}`, if it shows a picture, and is otherwise missing |
 | `GET /leaves` | anyone | Every leaf in order, including any that await a merge |
 | `GET /sessions` | anyone | Each is `open` or `merged` |
 | `GET /sessions/:session/preview` | anyone | The book as it would be with that session's pending captures accepted, and the session merged |
@@ -74,7 +74,8 @@ The rest are under `/volumes/:volume`.
 - A **fold** never changes the kept leaf's numbering. It gets 409 `numberings_differ` unless the folded leaf is `continues`, or has exactly the kept leaf's numbering.
 - A **page** has a `position`, `side`, `label`, `status`, `capture` and `transcription`. Of its side's accepted captures in merged sessions, it shows the pinned one, or else the one registered last. Its status is `never_shot`, `all_rejected`, `awaiting_review`, `awaiting_merge` or `ready`.
 - On the shooting list, a side of the book has its page's `position`, `side`, `label` and `status`. A found leaf isn't in the book yet, so each of its sides has a `side`, a `status` and `awaits_session`.
-- A delivered **file** has its capture's `image` and its page's `label`, which is null for a plate. Its `name`, such as `00003.tif`, is the page's position in five digits and then the image's ending, if it has one. An ending is a final dot and one to five ASCII letters or digits. A page with no picture has no file, and its number is skipped.
+- A delivered **file** has its capture's `image` and its page's `label`, which is null for a plate. Its `name`, such as `00003.tif`, is the page's position in five digits and then the image's ending, if it has one. An ending is a final dot and one to five ASCII letters or digits.
+- A delivery's numbers skip a page that has no picture. That page is under **`missing`**, as `{position, side, label, status}`. A found leaf that awaits its merge is in neither list.
 - Accounts, volumes, sessions and captures are listed as `{items, next}`. Pass `next` as `?after=` for more.
 - To retry a write safely, send an `Idempotency-Key` header. A request for a token ignores it, and makes a new one each time. An error is `{error, code?}`.
 - A volume holds up to 5,000 leaves, 50,000 captures, 5,000 contents entries and 32 MB of transcriptions, at up to 100 KB a side. Sessions and volumes have no limit. A request's body may have 1 MiB, or 64 MiB for a run.
@@ -95,6 +96,7 @@ The proofs are about the functions that work out each answer from a volume's lea
 - A contents entry has the current positions and labels of its two sides. Each is listed once, in reading order, with a part before the chapters inside it.
 - Every side with no accepted, merged capture is on the shooting list, even a found leaf's. `to_shoot` has just the pages that were never shot, or whose captures were all rejected. `waiting` has the other pages with no picture. Both list each page once, in order, with its position, label and status.
 - The delivery list has a file for just the pages that show a picture, in their order, with that picture and the page's label. Its name is the page's position and then the image's ending, so a missing shot renames no other file.
+- `missing` has just the book's other pages, in order, each with its position, side, label and status. So every page is in just one of the two lists.
 - At any size that the quotas allow, each file's name sorts after all those before it, byte by byte. So no two are the same.
 
 **Proved of what each route can write,** trusting that src/access.stet hands out the tables in no other way:

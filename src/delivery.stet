@@ -34,7 +34,9 @@ pub fn list(leaves: [Leaf], taken: [Shot]) -> Delivery {
   // No copy overwrites another, and a viewer shows them in order. The quota is 5,000 leaves.
   claim if 2 * leaves.size <= 99_999 { have_rising_names(result.files) }
 
-  Delivery { files: files_of(pages.lay_out(pages.in_book(leaves), taken, Map())), missing: [] }
+  book = pages.lay_out(pages.in_book(leaves), taken, Map())
+  missing = book.filter(page => page.capture is none).map(shooting.gap_of)
+  Delivery { files: files_of(book), missing }
 }
 
 // The files are just these pages' pictures, in the same order.

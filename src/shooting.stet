@@ -78,7 +78,7 @@ fn found_sides(leaves: [Leaf], taken: [Shot]) -> List<FoundSide> {
   })
 }
 
-fn gap_of(page: Page) -> Gap {
+pub fn gap_of(page: Page) -> Gap {
   Gap { position: page.position, side: page.side, label: page.label, status: page.status }
 }
 

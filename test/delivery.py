@@ -1,5 +1,5 @@
 #!/usr/bin/env python3
-"""Lists the delivery of the longest book, whose every side was shot five times."""
+"""Lists the delivery of the longest book, unshot and then with every side shot five times."""
 from museum import call, side, with_server
 
 VOLUME = "/volumes/1"
@@ -14,16 +14,25 @@ def publish_run(day):
     call(204, "POST", f"{VOLUME}/merge", {"sessions": [session]})
 
 
+def delivery():
+    return call(200, "GET", f"{VOLUME}/delivery", max_seconds=10)
+
+
+def unshot(n):
+    own_side = side((n + 1) // 2, "front" if n % 2 else "back")
+    return {"position": n, "side": own_side, "label": str(n), "status": "never_shot"}
+
+
 def exercise():
     call(201, "POST", "/volumes", {"title": "Herbal"})
     call(201, "POST", f"{VOLUME}/leaves", {"count": 5000})
+    assert delivery() == {"files": [], "missing": [unshot(n) for n in PAGES]}
+
     for day in ["mon", "tue", "wed", "thu", "fri"]:
         publish_run(day)
 
-    files = call(200, "GET", f"{VOLUME}/delivery", max_seconds=10)["files"]
-    assert files == [
-        {"name": f"{n:05}.tif", "image": f"fri/{n}.tif", "label": str(n)} for n in PAGES
-    ]
+    files = [{"name": f"{n:05}.tif", "image": f"fri/{n}.tif", "label": str(n)} for n in PAGES]
+    assert delivery() == {"files": files, "missing": []}
 
 
 with_server(exercise)

@@ -71,7 +71,9 @@ def exercise():
     assert book["pages"][2]["capture"] == {"id": 50_000, "image": "last.tif"}
     assert len(book["contents"]) == 5000 and book["contents"][0]["first"]["label"] == "3"
     assert len(call(200, "GET", f"{VOLUME}/shooting-list")["to_shoot"]) == 2
-    files = call(200, "GET", f"{VOLUME}/delivery", max_seconds=10)["files"]
+    delivery = call(200, "GET", f"{VOLUME}/delivery", max_seconds=10)
+    assert [page["position"] for page in delivery["missing"]] == [1, 2]
+    files = delivery["files"]
     shown = [page["capture"]["image"] for page in book["pages"] if page["capture"]]
     assert len(files) == 9998 and [file["image"] for file in files] == shown
     assert files[0] == {"name": "00003.tif", "image": "last.tif", "label": "3"}
