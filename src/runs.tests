@@ -208,6 +208,37 @@ test "a shifted capture keeps its pin, unless one that stays is pinned where it 
   })
 }
 
+// The small book with q pinned, and r pinned over a later session's z.
+fn pinned_book() -> Desk {
+  desk = museum.small_book()
+  desk.publish_run([none, none, "z"])
+  for id in [2, 3] { _ = desk.pin(id) }
+  desk
+}
+
+test "a pin isn't shifted onto another, so shifting back shows no reshoot that was passed over" {
+  with_server(() => {
+    desk = pinned_book()
+    reply = desk.shift(1, 3, 4, by: -1)
+    expect pins() == "q r" and desk.pages("capture.image") == "p q r s"
+    expect refusal(reply) == "409 pins_clash" and reply.text_at("error").starts_with("Capture 3 ")
+
+    _ = desk.unpin(2)
+    expect desk.shift(1, 3, 4, by: -1).body == `{"moved":2}`
+    expect desk.pages("capture.image") == "p r z -"
+    expect desk.shift(1, 3, 4, by: 1).body == `{"moved":2}`
+    expect desk.pages("capture.image") == "p q r s" and pins() == "r"
+  })
+}
+
+test "two pins that are shifted together don't clash" {
+  with_server(() => {
+    desk = pinned_book()
+    expect desk.shift(1, 2, 3, by: -1).body == `{"moved":2}`
+    expect pins() == "q r" and desk.pages("capture.image") == "q r z s"
+  })
+}
+
 test "another session's capture keeps its side and its pin, though its id is within the range" {
   with_server(() => {
     desk = Desk(leaves: 2)
