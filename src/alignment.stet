@@ -120,9 +120,7 @@ pub fn shift(
   }
 
   claim if succeeds {
-    every i, capture in moving {
-      result[i].is_pinned == (capture.is_pinned and not held.has(result[i].side))
-    }
+    every i, capture in moving { result[i].is_pinned == capture.is_pinned }
   }
 
   // No side is left with two pins, since captures only meet if they were together before.
@@ -148,7 +146,7 @@ pub fn shift(
   })
 }
 
-// Shifting straight back is never refused, and puts each capture on its old side.
+// Shifting straight back is never refused, and puts each capture on its old side, with its pin.
 pub fn shift_can_be_undone(
   sides: [Side],
   moving: [Placement],
@@ -159,6 +157,5 @@ pub fn shift_can_be_undone(
 
   moved = shift(sides, moving, distance, held) catch _ { return true }
   back = shift(sides, moved, -distance, held) catch _ { return false }
-  back.map(capture => (capture.id, capture.side))
-    == moving.map(capture => (capture.id, capture.side))
+  back == moving
 }

@@ -155,7 +155,8 @@ fn Model.shifted(self, range: Range, distance: Int) -> Model? {
   for (photo, was_pinned, (at, face)) in lifted {
     edit surface = next.sheets[at].surfaces[Int(face)]
     surface.photos.push(photo)
-    if was_pinned and surface.pin is none { surface.pin = photo.id }
+    if was_pinned and surface.pin is not none { return none }
+    if was_pinned { surface.pin = photo.id }
   }
 
   next

@@ -239,6 +239,43 @@ test "two pins that are shifted together don't clash" {
   })
 }
 
+// The sides are 0 to 5, and capture n is on side 5 - n, so the lowest id isn't the first in the
+// book.
+fn try_shift(desk: Desk, pinned: [Int], from: Int, to: Int, by: Int) {
+  before = desk.get("/captures").body
+  (old_pins, reply) = (pins(), desk.shift(1, from, to, by))
+  expect pins() == old_pins
+
+  staying = pinned.filter(id => id < from or id > to)
+  if 5 - to + by < 0 or 5 - from + by > 5 {
+    expect refusal(reply) == "409 off_the_book"
+  } else if pinned.first_where(id => from <= id <= to and staying.has(id - by)) is some(lowest) {
+    expect refusal(reply) == "409 pins_clash"
+    expect reply.text_at("error").starts_with("Capture {lowest} ")
+  } else {
+    expect reply.status() == 200 and desk.shift(1, from, to, -by).status() == 200
+  }
+
+  expect desk.get("/captures").body == before
+}
+
+test "whichever captures are pinned, a shift keeps the pins, and is refused or can be undone" {
+  set_time_limit(2m)
+  mask = each(0..16)
+  with_server(() => {
+    desk = Desk(leaves: 3)
+    _ = desk.run(desk.open(), (3, :front), ["p", "q", "r", "s"], -1)
+    _ = (desk.accept_range(1, 1, 4), desk.merge([1]))
+    pinned = [1, 2, 3, 4].filter(id => (mask >> (id - 1)) % 2 == 1)
+    for id in pinned { expect desk.pin(id).status() == 204 }
+    for from in 1..=4 {
+      for to in from..=4 {
+        for by in [-3, -2, -1, 1, 2, 3] { try_shift(desk, pinned, from, to, by) }
+      }
+    }
+  })
+}
+
 test "another session's capture keeps its side and its pin, though its id is within the range" {
   with_server(() => {
     desk = Desk(leaves: 2)
