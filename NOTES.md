@@ -13,7 +13,7 @@
 10. The preview is exactly the book that I'd get by accepting the session's pending captures and merging it.
 11. A delivery's files are just the pictures that the book shows, in the book's order.
 12. No two files of a delivery have the same name, and sorting the names gives the reading order.
-13. A fold never changes the kept leaf's numbering.
+13. A fold never changes the kept leaf's numbering, and a shift never changes which captures are pinned.
 14. A run that names its last side ends there, or registers nothing.
 15. Every page of the book is in just one of a delivery's two lists.
 
@@ -36,6 +36,6 @@
 - A leaf can only be folded into one that's in the book, or that awaits the same session.
 - A run's `first` has to be one of the session's sides, even if its first item is null. After that, its refusals come in the order `off_the_book`, `run_ends_elsewhere`, `volume_full`. A `last` of null is the same as none.
 - A range with an end that isn't the session's gets 404, even if it also runs backward.
-- A shift counts the session's sides as they are now, including leaves that were added since the captures were registered. Shifting back doesn't restore a pin that was lost.
+- A shift counts the session's sides as they are now, including leaves that were added since the captures were registered.
 - A delivered file's number is its page's position. So shooting or rejecting one page renames no other's file, but adding or removing a leaf renames those after it.
 - Once a token is revoked or replaced, a write that it had begun to send, or that was waiting its turn, gets 401. Only one that the database is already carrying out can finish.

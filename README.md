@@ -69,7 +69,7 @@ The rest are under `/volumes/:volume`.
 - A **run** has up to 10,000 items, and at least one image. The first item goes on the side `first`, and each later one `step` of the session's sides further on. That's 1 (the default), -1, 2 or -2. A `null` leaves its side unshot.
 - A run's **`last`** is the side of its final item, even if that's `null`. If the item falls anywhere else, or `last` isn't one of the session's sides, the run gets 409 `run_ends_elsewhere`. Without `last`, a leaf that was entered twice goes unnoticed, and the pictures after it land on the wrong leaves.
 - A **range** is a session's captures from the id `from` to the id `to`, both included. The session may be open or merged.
-- A **shift** moves each capture of a range, even a rejected one, `by` that many of its session's sides, from -10,000 to 10,000 but not 0. Each keeps its pin, unless a capture that isn't moving is pinned where it lands.
+- A **shift** moves each capture of a range, even a rejected one, `by` that many of its session's sides, from -10,000 to 10,000 but not 0. It never changes which captures are pinned. If a pinned capture would land where one that isn't moving is pinned, the shift gets 409 `pins_clash`, whose message gives the lowest id of the moving captures that clash. `off_the_book` comes first.
 - A **numbering** is `{"type": "continues"}`, `{"type": "unnumbered"}` for a plate, or `{"type": "restarts", "style": "roman", "first": 1}`. The styles are `arabic` (1, 2), `roman` (i, ii) and `folio` (1r, 1v). A book starts at Arabic 1.
 - A **fold** never changes the kept leaf's numbering. It gets 409 `numberings_differ` unless the folded leaf is `continues`, or has exactly the kept leaf's numbering.
 - A **page** has a `position`, `side`, `label`, `status`, `capture` and `transcription`. Of its side's accepted captures in merged sessions, it shows the pinned one, or else the one registered last. Its status is `never_shot`, `all_rejected`, `awaiting_review`, `awaiting_merge` or `ready`.
@@ -110,7 +110,7 @@ The proofs are about the functions that work out each answer from a volume's lea
 - A session's sides are the fronts and backs of just the book's leaves and those that it found. That each comes once, in the leaves' order, is only tested, and the rules below rely on it.
 - A run's items are placed in order, `step` sides apart, and a `null` leaves its side unshot. It's `off_the_book` exactly if an image would land outside the session's sides. Otherwise it's `run_ends_elsewhere` exactly if it names a `last` that its final item doesn't fall on. That it starts on `first` is only tested.
 - A shift moves each capture by the same number of sides, and shifting straight back puts each on its old side. It's `off_the_book` exactly if one would land outside the session's sides. Finding the range's captures is only tested.
-- A shifted capture keeps its pin, unless a capture that isn't moving is pinned where it lands. Finding those other pins is only tested.
+- No shifted capture loses or gains a pin. A clash is found exactly if a pinned one lands on a pin that isn't moving, and the lowest such id is named. Finding those other pins, and refusing the shift, are only tested.
 
 **Proved of the preview:** it treats this session as merged and its pending captures as accepted, and takes every other leaf and capture as it is. That the real acceptance and merge then give the same book is only tested.
 

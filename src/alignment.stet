@@ -87,7 +87,7 @@ pub fn place_run<T: Copy>(
 pub type Distance = Int
   where -10_000 <= it <= 10_000 and it != 0, "must be -10000 to 10000, and not 0"
 
-// All that a shift may change of a capture.
+// All that a shift needs to know of a capture.
 pub data Placement { id: Int, side: Side, is_pinned: Bool }
 pub Placement is Row
 
@@ -97,13 +97,7 @@ pub spec fn are_distinct(sides: [Side]) -> Bool {
   }
 }
 
-// `held` has the sides where a capture that isn't moving is pinned.
-pub fn shift(
-  sides: [Side],
-  moving: [Placement],
-  distance: Distance,
-  held: Set<Side>,
-) -> List<Placement> {
+pub fn shift(sides: [Side], moving: [Placement], distance: Distance) -> List<Placement> {
   claim if are_distinct(sides) {
     succeeds == every capture in moving {
       every at, side in sides { side != capture.side or 0 <= at + distance < sides.size }
@@ -123,7 +117,7 @@ pub fn shift(
     every i, capture in moving { result[i].is_pinned == capture.is_pinned }
   }
 
-  // No side is left with two pins, since captures only meet if they were together before.
+  // Two moving pins never clash, since captures only meet if they were together before.
   claim if succeeds and are_distinct(sides) {
     every i, one in moving {
       every j, other in moving {
@@ -141,21 +135,33 @@ pub fn shift(
 
   moving.map(capture => {
     from = positions.get(capture.side) else panic("a session's captures are on its own sides")
-    side = side_at(sides, from + distance)
-    Placement { id: capture.id, side, is_pinned: capture.is_pinned and not held.has(side) }
+    Placement { ..capture, side: side_at(sides, from + distance) }
   })
 }
 
-// Shifting straight back is never refused, and puts each capture on its old side, with its pin.
-pub fn shift_can_be_undone(
-  sides: [Side],
-  moving: [Placement],
-  distance: Distance,
-  held: Set<Side>,
-) -> Bool {
+// Shifting straight back stays on the book, and puts each capture on its old side, with its pin.
+pub fn shift_can_be_undone(sides: [Side], moving: [Placement], distance: Distance) -> Bool {
   claim if are_distinct(sides) { result }
 
-  moved = shift(sides, moving, distance, held) catch _ { return true }
-  back = shift(sides, moved, -distance, held) catch _ { return false }
+  moved = shift(sides, moving, distance) catch _ { return true }
+  back = shift(sides, moved, -distance) catch _ { return false }
   back == moving
+}
+
+// The lowest id of those whose pin has landed on another. `held` has the sides where a capture that
+// isn't moving is pinned.
+pub fn first_clash(moved: [Placement], held: Set<Side>) -> Int? {
+  claim if result is some(id) {
+    any capture in moved {
+      capture.id == id and capture.is_pinned and held.has(capture.side)
+    }
+  }
+
+  claim every capture in moved {
+    if capture.is_pinned and held.has(capture.side) { result is some(id) and id <= capture.id }
+  }
+
+  moved
+    .filter(capture => capture.is_pinned and held.has(capture.side))
+    .min_by(capture => capture.id)?.id
 }

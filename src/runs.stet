@@ -111,8 +111,15 @@ fn shift(reviewer: Reviewer, edit tx: Tx, session: Id<Sessions>, wanted: Shift) 
     where is_pinned and not (session = {session} and id between {from} and {to})
     """)
   own_leaves = alignment.leaves_of(session, leaves.in_order(edit tx, volume.id))
-  moved = alignment.shift(alignment.sides_of(own_leaves), moving, by, Set.of(held)) catch _ {
+  moved = alignment.shift(alignment.sides_of(own_leaves), moving, by) catch _ {
     fail off_the_book()
+  }
+
+  if alignment.first_clash(moved, Set.of(held)) is some(id) {
+    fail error.conflict(
+      "Capture {id} is pinned, and would land where another is pinned.",
+      code: "pins_clash",
+    )
   }
 
   // The database checks the moves against this row, and has no more use for the previous one.

@@ -191,10 +191,10 @@ test "one shift mends a skipped side, and leaves the labels, transcriptions and 
   })
 }
 
-test "a shifted capture keeps its pin, unless one that stays is pinned where it lands" {
+test "a shifted capture keeps its pin, and so does one that it lands on" {
   cases: List<(List<Int>, Text, Text)> = [
     ([], "p r s -", ""),
-    ([2, 3], "p q s -", "q"),
+    ([2], "p q s -", "q"),
     ([3, 4], "p r s -", "r s"),
   ]
   (pinned, shown, kept) = cases[each(0..3)]
@@ -285,6 +285,8 @@ test "another session's capture keeps its side and its pin, though its id is wit
     _ = desk.run(ours, (2, :front), ["q"])
     _ = desk.merge([ours, theirs])
     for id in 1..=3 { _ = (desk.accept(id), desk.pin(id)) }
+    expect refusal(desk.shift(ours, 1, 3, by: 1)) == "409 pins_clash" and pins() == "p x q"
+    _ = desk.unpin(1)
     expect desk.shift(ours, 1, 3, by: 1).int_at("moved") == 2
     expect placed(desk) == "p 1 back, x 1 back, q 2 back" and pins() == "x q"
   })

@@ -72,6 +72,9 @@ def longest_images_and_range():
     preview = call(200, "GET", f"{session}/preview")
     assert [page["capture"]["id"] for page in preview["pages"][1:]] == ids[:9_999]
 
+    clash = call(409, "POST", f"{session}/shift", {"from": ids[0], "to": ids[4_998], "by": 4_999})
+    assert clash["code"] == "pins_clash" and clash["error"].startswith(f"Capture {ids[0]} ")
+
 
 def exercise():
     mislead_planner()
