@@ -41,6 +41,19 @@ test "a capture needs an open session, and a leaf that's in the book or that the
   })
 }
 
+test "a blank image is refused, alone or in a run, and one with spaces keeps them" {
+  with_server(() => {
+    desk = Desk(leaves: 2)
+    session = desk.open()
+    expect desk.register(session, 1, :front, " ").status() == 400
+    expect desk.run(session, (1, :front), ["p.tif", "\t\r\n"]).status() == 400
+    expect desk.get("/captures").int_at("items.size") == 0
+
+    expect desk.register(session, 1, :front, " my page.tif").status() == 201
+    expect desk.column("/captures", "items", "image") == " my page.tif"
+  })
+}
+
 test "a rejection is final, even if someone accepts at the same time" {
   rejecter = each(0, 1)
   with_server(() => {

@@ -239,3 +239,20 @@ test "a capture from before there were shifts can be shifted" {
     expect museum.admin().get("/volumes/1").text_at("pages.1.capture.image") == "p"
   })
 }
+
+test "a volume with a blank image from before they were refused opens, and that can be rejected" {
+  with_server(() => {
+    desk = museum.small_book()
+    expect is_saved("""
+      insert into capture (volume_id, session, leaf, face, image, verdict)
+      values (1, 1, 1, 'front', ' ', 'accepted')
+      """)
+
+    for path in ["", "/shooting-list", "/sessions/1/preview", "/captures"] {
+      expect desk.get(path).status() == 200
+    }
+
+    expect desk.get("/delivery").text_at("files.0.image") == " "
+    expect desk.reject(5).status() == 204 and desk.pages("capture.image") == "p q r s"
+  })
+}

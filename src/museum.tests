@@ -109,10 +109,13 @@ pub fn Desk.merge(self, sessions: [Int]) -> Reply {
 
 fn side(leaf: Int, face: Face) -> Side { Side { leaf: Id<Leaves>(leaf), face } }
 
-pub fn Desk.shoot(self, session: Int, leaf: Int, face: Face) -> Reply {
-  body =
-    json.object().put("side", side(leaf, face)).put("image", "{session}/{leaf}-{face.name}.tif")
+pub fn Desk.register(self, session: Int, leaf: Int, face: Face, image: Str) -> Reply {
+  body = json.object().put("side", side(leaf, face)).put("image", image)
   @operator.post("{@path}/sessions/{session}/captures", body.finish())
+}
+
+pub fn Desk.shoot(self, session: Int, leaf: Int, face: Face) -> Reply {
+  @register(session, leaf, face, "{session}/{leaf}-{face.name}.tif")
 }
 
 data Run is json.Json { first: Side, images: List<Text?>, step: Int?, last: Side? }
