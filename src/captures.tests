@@ -54,6 +54,34 @@ test "a blank image is refused, alone or in a run, and one with spaces keeps the
   })
 }
 
+test "an image is refused if it names nothing, and is otherwise kept as it was sent" {
+  set_time_limit(2m)
+  is_in_run = each(false, true)
+  with_server(() => {
+    desk = Desk(leaves: 1)
+    session = desk.open()
+    blanks: List<Text> = ["", " ", "\t", "\r", "\n"]
+    pieces = blanks + ["p", "\u{b}", "\u{c}", "\u{a0}", "\u{200b}"]
+    var kept = List<Text>()
+    for first in pieces {
+      for middle in pieces {
+        image = "{first}{middle}{first}"
+        reply = if is_in_run {
+          desk.run(session, (1, :front), [none, image])
+        } else {
+          desk.register(session, 1, :front, image)
+        }
+
+        is_blank = blanks.has(first) and blanks.has(middle)
+        expect reply.status() == if is_blank { 400 } else { 201 }
+        if not is_blank { kept.push(image) }
+      }
+    }
+
+    expect museum.rows(desk.get("/captures"), "items", ["image"]) == kept
+  })
+}
+
 test "a rejection is final, even if someone accepts at the same time" {
   rejecter = each(0, 1)
   with_server(() => {
