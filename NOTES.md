@@ -21,6 +21,7 @@
 - A session is a batch of work on one volume. Its captures, and any leaves that it found, stay out of the book until a curator merges it.
 - A capture has to be accepted before it can be preferred.
 - The service holds no pictures. A capture names its image, by a path or a URL that's never opened.
+- A blank image that's already stored counts as any other, so its page can show it until it's rejected.
 - A found leaf is on the shooting list before its session is merged. It has no position yet, so its sides have a list of their own, `found`.
 - The later save of a transcription or an entry wins, and the earlier text is gone.
 - No session or capture is ever deleted. So a leaf that was found and shot by mistake stays on the shooting list until it's folded, and every capture counts toward its volume's 50,000 for good.

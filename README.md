@@ -65,6 +65,7 @@ The rest are under `/volumes/:volume`.
 | `POST /contents`, and `PUT`, `DELETE /contents/:entry` | curator | `{title, first, last}`, whose ends are sides |
 
 - A **side** is `{"leaf": 3, "face": "front"}`, or `"back"`. A leaf's id never changes.
+- An **image** has up to 1,000 bytes, and is kept exactly as it was sent. One that's empty, or has only spaces, tabs, carriage returns and line feeds, gets 400, alone or in a run.
 - A **session's sides** are the front and then the back of each leaf that's in the book or that it found, in the leaves' present order. A capture that would land outside them gets 409 `off_the_book`.
 - A **run** has up to 10,000 items, and at least one image. The first item goes on the side `first`, and each later one `step` of the session's sides further on. That's 1 (the default), -1, 2 or -2. A `null` leaves its side unshot.
 - A run's **`last`** is the side of its final item, even if that's `null`. If the item falls anywhere else, or `last` isn't one of the session's sides, the run gets 409 `run_ends_elsewhere`. Without `last`, a leaf that was entered twice goes unnoticed, and the pictures after it land on the wrong leaves.

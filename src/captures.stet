@@ -88,7 +88,12 @@ fn list_captures(
   tx.page<Capture>(rows, "id", paging.page())
 }
 
-pub type Image = Text where 1 <= it.size <= 1_000
+type ImageText = Text where 1 <= it.size <= 1_000
+
+// A stored capture's image is plain Text, since an older one may be blank.
+pub type Image = ImageText
+  where it.bytes.any(c => c is not ' ' | '\t' | '\r' | '\n'), "must not be blank"
+
 data NewCapture is Json { side: Side, image: Image }
 
 pub fn check_can_shoot(edit tx: Tx, volume: Locked, session: Id<Sessions>, side: Side) {
