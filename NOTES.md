@@ -30,13 +30,12 @@
 - Until its session is merged, a found leaf isn't in the book. Only that session can shoot it, and no chapter can start or end on it.
 - A rejection is final, and removes the capture's pin. To undo one, register the image again. Rejecting a capture again replaces its reason.
 - One image may be registered more than once, as for a photograph of two facing pages.
-- A restart stays with its leaf, so a leaf inserted just before it continues the earlier numbering. Of several leaves inserted together, only the first restarts.
+- Of several leaves inserted together, only the first restarts.
 - Contents entries may nest and overlap. A leaf inserted between two chapters belongs to neither until a curator extends one.
 - A leaf can't be removed if it has a capture (even a rejected one), a transcription, an entry's end or a restart. Fold it instead.
 - A fold is also refused if a face has two different transcriptions, or if a chapter would run backward. Where both leaves have a pin, the kept leaf's stands.
 - A leaf can only be folded into one that's in the book, or that awaits the same session.
 - A run's `first` has to be one of the session's sides, even if its first item is null. After that, its refusals come in the order `off_the_book`, `run_ends_elsewhere`, `volume_full`. A `last` of null is the same as none.
 - A range with an end that isn't the session's gets 404, even if it also runs backward.
-- A shift counts the session's sides as they are now, including leaves that were added since the captures were registered.
 - A delivered file's number is its page's position. So shooting or rejecting one page renames no other's file, but adding or removing a leaf renames those after it.
 - Once a token is revoked or replaced, a write that it had begun to send, or that was waiting its turn, gets 401. Only one that the database is already carrying out can finish.

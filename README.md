@@ -3,7 +3,7 @@
 An HTTP service on Postgres that combines photography sessions into one ordered book. Operators register captures against the front or back of a leaf, reviewers accept or reject them, and curators merge the sessions. Page labels, chapters and transcriptions stay right through reshoots, missed leaves and doubled ones.
 
 ## Running it
-It needs Postgres 14 or later, and creates its own tables. HOST and PORT default to 127.0.0.1 and 8080.
+It needs Postgres 14 or later, and creates its own tables. HOST and PORT default to 127.0.0.1 and 8080. ADMIN_TOKEN is taken exactly as it's set, so it mustn't end in a newline.
 
     stet build
     export ADMIN_TOKEN=$(openssl rand -hex 16)
@@ -83,7 +83,9 @@ The rest are under `/volumes/:volume`.
 
 ## Correcting a book
 - **To clear a mistaken leaf,** remove it. If that gets 409 `leaf_in_use`, set it to `continues`, and fold it into a leaf of the book. A fold brings the leaf's work along, so first reject its captures, delete its transcriptions, and take any chapter's end off it.
-- **To move a leaf,** insert a new one at the right place, and fold the old one into it. For a plate or a restarting leaf, insert the new one with the same `numbering`.
+- **To move a leaf,** insert a new one at the right place, and fold the old one into it. For a plate or a restarting leaf, insert the new one with the same `numbering`. A chapter's end follows its leaf, so moving that leaf can stretch the chapter.
+- **To insert a leaf before a restart,** and have the numbering restart there, renumber both leaves. A restart stays with its leaf, even the book's first, so the new one otherwise continues the earlier numbering.
+- **To undo a shift,** shift straight back. A shift counts the session's sides as they are now, so a leaf that was added or removed in between can change where a capture lands.
 
 ## What's proved, and what isn't
 The proofs are about the functions that work out each answer from a volume's leaves, captures, transcriptions and entries. Loading those and passing them in is only tested, and that includes telling which leaves and captures belong to a merged session. Storing an answer or sending it as JSON is only tested too. No proof covers running out of time or memory.

@@ -1,5 +1,7 @@
 # Reviews
 
+The owner has since settled every question in these two reviews. README.md says what holds today.
+
 ## 2027-01-08, of commit 0823640
 **No bug was found.** This is what was tried, over HTTP, with the built server on Postgres:
 - 16,000 random steps in 80 volumes, through two servers that shared a database. After each, the book, a preview, the shooting list and the delivery list matched a model that was written for this review.
