@@ -126,6 +126,6 @@ The proofs are about the functions that work out each answer from a volume's lea
 - An entry isn't deleted while it ends on a leaf that's being folded. The statement that moves that end keeps both faces, and any end that's on another leaf.
 - A folded leaf's transcription is only dropped if the volume is left with the same text on the same face of another leaf.
 
-**Also only tested:** that each change does what was asked. That includes where an insertion puts its leaves and that the others keep their order, which sessions a merge takes, that a fold's work lands on the leaf that was named, and that a fold overwrites no text and leaves other entries alone. So are the spelling of Roman numerals (every one that a book can have), who may call each route, that a revoked token's writes are refused, retries, races and quotas.
+**Also only tested:** that each change does what was asked. That includes where an insertion puts its leaves and that the others keep their order, which sessions a merge takes, that a fold's work lands on the leaf that was named, and that a fold overwrites no text and leaves other entries alone. So are the spelling of Roman numerals (every one that a book can have), the refusal of a blank image, who may call each route, that a revoked token's writes are refused, retries, races and quotas.
 
 src/model.tests makes every kind of change to a volume at random. After each, it compares the book, the shooting list and the delivery list with a plain model's, and checks that a second volume's rows are as they were. test/largest.py times the requests about a volume that's at every limit, test/long_runs.py times the longest runs and ranges, and test/delivery.py the longest delivery list.

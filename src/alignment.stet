@@ -55,7 +55,7 @@ pub fn place_run<T: Copy>(
     item is not none and not (0 <= start + at * step < sides.size)
   }
 
-  // A run that names its last side ends there, and one that does is only refused as above.
+  // A run that names its last side ends there. There's no other reason to refuse one.
   claim if not (fails OffTheBook) {
     succeeds == (last is none or sides.get(start + (items.size - 1) * step) == last)
   }

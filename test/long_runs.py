@@ -57,6 +57,10 @@ def last_run_of_a_volume():
 def longest_images_and_range():
     """JSON spells chr(1) in six bytes, the worst case."""
     session, first = new_session(5000)
+    all_but_blank = ["\n" * 999 + "p"] * 9_999
+    run = {"first": first, "images": all_but_blank + ["\n" * 1000]}
+    assert "must not be blank" in call(400, "POST", f"{session}/runs", run)["error"]
+
     ids = []
     for count in [9_999] * 5 + [5]:
         ids += register(session, first, ["\x01" * 1000] * count)
