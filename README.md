@@ -65,17 +65,17 @@ The rest are under `/volumes/:volume`.
 | `POST /contents`, and `PUT`, `DELETE /contents/:entry` | curator | `{title, first, last}`, whose ends are sides |
 
 - A **side** is `{"leaf": 3, "face": "front"}`, or `"back"`. A leaf's id never changes.
-- An **image** has up to 1,000 bytes, and is kept exactly as it was sent. One that's empty, or has only spaces, tabs, carriage returns and line feeds, gets 400, alone or in a run.
+- An **image** has up to 1,000 bytes, and is kept exactly as it was sent. One that's empty, or has only spaces, tabs, carriage returns and line feeds, gets 400, alone or in a run. A blank one that an earlier version stored counts as any other until it's rejected.
 - A **session's sides** are the front and then the back of each leaf that's in the book or that it found, in the leaves' present order. A capture that would land outside them gets 409 `off_the_book`.
 - A **run** has up to 10,000 items, and at least one image. The first item goes on the side `first`, and each later one `step` of the session's sides further on. That's 1 (the default), -1, 2 or -2. A `null` leaves its side unshot.
-- A run's **`last`** is the side of its final item, even if that's `null`. If the item falls anywhere else, or `last` isn't one of the session's sides, the run gets 409 `run_ends_elsewhere`. Without `last`, a leaf that was entered twice goes unnoticed, and the pictures after it land on the wrong leaves.
+- A run's **`last`** is the side of its final item, even if that's `null`. If the item falls anywhere else, or `last` isn't one of the session's sides, the run gets 409 `run_ends_elsewhere`. That includes a `last` on an unknown leaf. A `last` of null is the same as none. Without one, a leaf that was entered twice goes unnoticed, and the pictures after it land on the wrong leaves.
 - A **range** is a session's captures from the id `from` to the id `to`, both included. The session may be open or merged.
 - A **shift** moves each capture of a range, even a rejected one, `by` that many of its session's sides, from -10,000 to 10,000 but not 0. It never changes which captures are pinned. If a pinned capture would land where one that isn't moving is pinned, the shift gets 409 `pins_clash`, whose message gives the lowest id of the moving captures that clash. `off_the_book` comes first.
 - A **numbering** is `{"type": "continues"}`, `{"type": "unnumbered"}` for a plate, or `{"type": "restarts", "style": "roman", "first": 1}`. The styles are `arabic` (1, 2), `roman` (i, ii) and `folio` (1r, 1v). A book starts at Arabic 1.
 - A **fold** never changes the kept leaf's numbering. It gets 409 `numberings_differ` unless the folded leaf is `continues`, or has exactly the kept leaf's numbering.
 - A **page** has a `position`, `side`, `label`, `status`, `capture` and `transcription`. Of its side's accepted captures in merged sessions, it shows the pinned one, or else the one registered last. Its status is `never_shot`, `all_rejected`, `awaiting_review`, `awaiting_merge` or `ready`.
 - On the shooting list, a side of the book has its page's `position`, `side`, `label` and `status`. A found leaf isn't in the book yet, so each of its sides has a `side`, a `status` and `awaits_session`.
-- A delivered **file** has its capture's `image` and its page's `label`, which is null for a plate. Its `name`, such as `00003.tif`, is the page's position in five digits and then the image's ending, if it has one. An ending is a final dot and one to five ASCII letters or digits.
+- A delivered **file** has its capture's `image` and its page's `label`, which is null for a plate. Its `name`, such as `00003.tif`, is the page's position in five digits and then the image's ending, if it has one. An ending is a final dot and one to five ASCII letters or digits. So shooting or rejecting one page renames no other's file, but adding or removing a leaf renames those after it.
 - A delivery's numbers skip a page that has no picture. That page is under **`missing`**, as `{position, side, label, status}`. A found leaf that awaits its merge is in neither list.
 - Accounts, volumes, sessions and captures are listed as `{items, next}`. Pass `next` as `?after=` for more.
 - To retry a write safely, send an `Idempotency-Key` header. A request for a token ignores it, and makes a new one each time. An error is `{error, code?}`.
@@ -83,6 +83,7 @@ The rest are under `/volumes/:volume`.
 
 ## Correcting a book
 - **To clear a mistaken leaf,** remove it. If that gets 409 `leaf_in_use`, set it to `continues`, and fold it into a leaf of the book. A fold brings the leaf's work along, so first reject its captures, delete its transcriptions, and take any chapter's end off it.
+- **To join a leaf that was entered twice,** fold one copy into the other. If both have a pin on the same face, the kept leaf's pin wins, and the folded leaf's is dropped with no warning. To show the folded leaf's capture instead, have a reviewer pin it again.
 - **To move a leaf,** insert a new one at the right place, and fold the old one into it. For a plate or a restarting leaf, insert the new one with the same `numbering`. A chapter's end follows its leaf, so moving that leaf can stretch the chapter.
 - **To insert a leaf before a restart,** and have the numbering restart there, renumber both leaves. A restart stays with its leaf, even the book's first, so the new one otherwise continues the earlier numbering.
 - **To undo a shift,** shift straight back. A shift counts the session's sides as they are now, so a leaf that was added or removed in between can change where a capture lands.
