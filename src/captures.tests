@@ -92,3 +92,14 @@ test "a rejection is final, even if someone accepts at the same time" {
     expect desk.column("/captures", "items", "verdict") == "rejected"
   })
 }
+
+test "rejecting again replaces the reason, which has 1 to 1,000 characters" {
+  with_server(() => {
+    desk = Desk(leaves: 1)
+    id = desk.shoot(desk.open(), 1, :front).int_at("id")
+    for reason in ["blurred", "cropped"] { expect desk.reject(id, reason).status() == 204 }
+    for size in [0, 1_001] { expect desk.reject(id, "é".repeat(size)).status() == 400 }
+    expect desk.column("/captures", "items", "reason") == "cropped"
+    expect desk.reject(id, "é".repeat(1_000)).status() == 204
+  })
+}

@@ -70,6 +70,17 @@ test "a plate is moved by folding it into a new one, and stays a plate through a
   })
 }
 
+test "moving a chapter's last leaf stretches the chapter" {
+  with_server(() => {
+    desk = Desk(leaves: 4)
+    _ = desk.add_entry("Herbs", (1, :front), (2, :back))
+    _ = desk.add_entry("Trees", (3, :front), (4, :back))
+    expect desk.fold(2, into: desk.insert(`{}`).int_at("leaves.0")).status() == 204
+    expect museum.rows(desk.get(""), "contents", ["title", "first.position", "last.position"])
+      == ["Herbs 1 8", "Trees 3 6"]
+  })
+}
+
 const numberings: List<Text> = [
   `{"type":"continues"}`,
   `{"type":"unnumbered"}`,
@@ -124,6 +135,26 @@ test "a fold that would lose work or reverse a chapter changes nothing" {
     expect desk.fold(4, into: 3).text_at("code") == "numberings_differ"
     expect desk.fold(1, into: 5).text_at("code") == "leaf_not_merged"
     expect desk.get("").body == before
+  })
+}
+
+test "a fold is refused for an open session, then for its numberings, and then for its texts" {
+  with_server(() => {
+    desk = Desk(leaves: 1)
+    _ = desk.number(1, `{"type":"unnumbered"}`)
+    _ = desk.transcribe(1, :front, "Rosa")
+    session = desk.open()
+    found = desk.find_leaf(session, `{}`).int_at("leaves.0")
+    _ = desk.transcribe(found, :front, "Viola")
+
+    expect museum.refusal(desk.fold(1, into: found)) == "409 leaf_not_merged"
+    _ = desk.merge([session])
+    expect museum.refusal(desk.fold(1, into: found)) == "409 numberings_differ"
+    _ = desk.number(1, `{"type":"continues"}`)
+    expect museum.refusal(desk.fold(1, into: found)) == "409 transcriptions_differ"
+    _ = desk.erase(found, :front)
+    expect desk.fold(1, into: found).status() == 204
+    expect museum.rows(desk.get(""), "pages", ["label", "transcription"]) == ["1 Rosa", "2 -"]
   })
 }
 

@@ -29,6 +29,33 @@ test "front matter, plates and folios have labels of their own" {
   })
 }
 
+test "a restart stays with its leaf, even the book's first" {
+  with_server(() => {
+    desk = Desk(leaves: 2)
+    roman = `{"type":"restarts","style":"roman","first":1}`
+    _ = desk.number(1, roman)
+    _ = desk.number(2, `{"type":"restarts","style":"arabic","first":1}`)
+    missed = desk.insert(`{"before":1}`).int_at("leaves.0")
+    expect desk.pages("label") == "1 2 i ii 1 2"
+
+    _ = desk.number(missed, roman)
+    _ = desk.number(1, `{"type":"continues"}`)
+    expect desk.pages("label") == "i ii iii iv 1 2"
+  })
+}
+
+test "a found leaf counts toward its volume's 5,000 until it's removed" {
+  with_server(() => {
+    desk = Desk(leaves: 4_999)
+    found = desk.find_leaf(desk.open(), `{}`).int_at("leaves.0")
+    reply = desk.insert(`{}`)
+    expect museum.refusal(reply) == "409 volume_full"
+    expect reply.text_at("error") == "A volume has at most 5000 leaves."
+    expect desk.insert(`{"after":9999}`).status() == 404
+    expect desk.remove(found).status() == 204 and desk.insert(`{}`).status() == 201
+  })
+}
+
 test "a bad insertion changes nothing" {
   with_server(() => {
     (desk, other) = (Desk(leaves: 1), Desk(leaves: 1))

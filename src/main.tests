@@ -1,6 +1,7 @@
+import json
 import tasks
 import server/scenarios { anonymous, wait }
-import ./museum { admin, hire, with_server }
+import ./museum { Desk, admin, hire, with_server }
 
 with scenarios
 with Keys, KeyChecks = museum.fake_keys()
@@ -61,5 +62,24 @@ test "an admin whose token is revoked can't get a new one by a request that was 
     )
 
     expect statuses == (401, 204)
+  })
+}
+
+test "titles and names are limited in characters, and images in bytes" {
+  (extra, status) = each((0, 201), (1, 400))
+  with_server(() => {
+    desk = Desk(leaves: 1)
+    (session, text) = (desk.open(), "é".repeat(500 + extra))
+    account = json.object().put("name", "é".repeat(100 + extra)).put("role", "curator").finish()
+    replies = [
+      desk.curator.post("/volumes", json.object().put("title", text).finish()),
+      desk.operator.post("{desk.path}/sessions", json.object().put("name", text).finish()),
+      desk.add_entry(text, (1, :front), (1, :back)),
+      desk.register(session, 1, :front, text),
+      desk.run(session, (1, :front), [text]),
+      admin().post("/accounts", account),
+    ]
+
+    expect replies.map(reply => reply.status()) == List.filled(replies.size, status)
   })
 }

@@ -152,8 +152,8 @@ pub fn Desk.shift(self, session: Int, from: Int, to: Int, by: Int) -> Reply {
   @reviewer.post("{@path}/sessions/{session}/shift", body)
 }
 
-pub fn Desk.reject(self, capture: Int) -> Reply {
-  @reviewer.post("{@path}/captures/{capture}/reject", `{"reason":"blurred"}`)
+pub fn Desk.reject(self, capture: Int, reason: Str = "blurred") -> Reply {
+  @reviewer.post("{@path}/captures/{capture}/reject", json.object().put("reason", reason).finish())
 }
 
 pub fn Desk.pin(self, capture: Int) -> Reply { @reviewer.put("{@path}/captures/{capture}/pin", "") }

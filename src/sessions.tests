@@ -46,3 +46,15 @@ test "a merge takes all of its sessions or none" {
       == if statuses[0] == 204 { "merged merged open" } else { "open merged merged" }
   })
 }
+
+test "a merge may name a session twice, but has at most 1,000 items" {
+  with_server(() => {
+    desk = Desk(leaves: 0)
+    session = desk.open()
+    expect desk.merge(List.filled(1_001, session)).status() == 400
+    expect desk.column("/sessions", "items", "state") == "open"
+    expect desk.merge([session, session]).status() == 204
+    expect desk.column("/sessions", "items", "state") == "merged"
+    expect museum.refusal(desk.merge([session])) == "409 session_merged"
+  })
+}
