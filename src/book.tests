@@ -1,7 +1,7 @@
 import keys
 import tasks
 import server/scenarios
-import ./museum { Desk, with_server }
+import ./museum { Desk, refusal, with_server }
 
 with scenarios
 with Keys, keys.KeyChecks = museum.fake_keys()
@@ -55,7 +55,7 @@ test "only an accepted capture of a merged session can be pinned" {
     _ = desk.merge([merged])
     _ = desk.reject(2)
     _ = desk.accept(3)
-    for id in 1..=3 { expect desk.pin(id).text_at("code") == "capture_not_usable" }
+    for id in 1..=3 { expect refusal(desk.pin(id)) == "409 capture_not_usable" }
     expect desk.pin(4).status() == 404
   })
 }

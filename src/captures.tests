@@ -1,7 +1,7 @@
 import keys
 import tasks
 import server/scenarios
-import ./museum { Desk, with_server }
+import ./museum { Desk, refusal, with_server }
 
 with scenarios
 with Keys, keys.KeyChecks = museum.fake_keys()
@@ -30,13 +30,13 @@ test "a capture needs an open session, and a leaf that's in the book or that the
     (monday, tuesday) = (desk.open(), desk.open())
     found = desk.find_leaf(monday, `{}`).int_at("leaves.0")
     expect desk.shoot(monday, found, :front).status() == 201
-    expect desk.shoot(tuesday, found, :front).text_at("code") == "leaf_not_merged"
+    expect refusal(desk.shoot(tuesday, found, :front)) == "409 leaf_not_merged"
     expect desk.shoot(monday, 2, :front).status() == 404
     expect other.shoot(monday, 2, :front).status() == 404
     expect other.accept(1).status() == 404 and other.reject(1).status() == 404
 
     _ = desk.merge([monday])
-    expect desk.shoot(monday, found, :back).text_at("code") == "session_merged"
+    expect refusal(desk.shoot(monday, found, :back)) == "409 session_merged"
     expect desk.shoot(tuesday, found, :back).status() == 201
   })
 }
@@ -88,7 +88,7 @@ test "a rejection is final, even if someone accepts at the same time" {
     desk = Desk(leaves: 1)
     id = desk.shoot(desk.open(), 1, :front).int_at("id")
     _ = tasks.map_index(2, i => if i == rejecter { desk.reject(id) } else { desk.accept(id) })
-    expect desk.accept(id).text_at("code") == "capture_rejected"
+    expect refusal(desk.accept(id)) == "409 capture_rejected"
     expect desk.column("/captures", "items", "verdict") == "rejected"
   })
 }

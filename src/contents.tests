@@ -1,6 +1,6 @@
 import keys
 import server/scenarios
-import ./museum { Desk, with_server }
+import ./museum { Desk, refusal, with_server }
 
 with scenarios
 with Keys, keys.KeyChecks = museum.fake_keys()
@@ -32,10 +32,9 @@ test "an entry has to run forward, over leaves that are in the book" {
     desk = Desk(leaves: 1)
     _ = desk.insert(`{"before":1}`)
     _ = desk.find_leaf(desk.open(), `{}`)
-    expect desk.add_entry("Herbs", (1, :back), (1, :front)).text_at("error")
-      == "A contents entry can't end before it starts."
-    expect desk.add_entry("Herbs", (1, :front), (2, :back)).status() == 409
-    expect desk.add_entry("Herbs", (1, :front), (3, :back)).text_at("code") == "leaf_not_merged"
+    expect refusal(desk.add_entry("Herbs", (1, :back), (1, :front))) == museum.runs_backward
+    expect refusal(desk.add_entry("Herbs", (1, :front), (2, :back))) == museum.runs_backward
+    expect refusal(desk.add_entry("Herbs", (1, :front), (3, :back))) == "409 leaf_not_merged"
     expect desk.add_entry("Herbs", (1, :front), (4, :back)).status() == 404
     expect desk.get("").int_at("contents.size") == 0
     expect desk.add_entry("Herbs", (2, :back), (1, :front)).status() == 201
@@ -46,12 +45,11 @@ test "entries can be nested, replaced and removed" {
   with_server(() => {
     desk = Desk(leaves: 2)
     for title in ["Herbs", "Draft"] { _ = desk.add_entry(title, (1, :front), (1, :back)) }
-    path = "{desk.path}/contents/2"
-    expect desk.curator.put(path, museum.entry("Part", (1, :front), (2, :back))).status() == 204
-    expect desk.curator.put(path, museum.entry("Bad", (2, :front), (1, :back))).status() == 409
+    expect desk.replace_entry(2, "Part", (1, :front), (2, :back)).status() == 204
+    expect refusal(desk.replace_entry(2, "Bad", (2, :front), (1, :back))) == museum.runs_backward
     expect desk.column("", "contents", "title") == "Part Herbs"
     expect label_ranges(desk) == ("1 1", "4 2")
-    expect desk.curator.delete(path).status() == 204 and desk.curator.delete(path).status() == 404
+    expect desk.remove_entry(2).status() == 204 and desk.remove_entry(2).status() == 404
     expect desk.column("", "contents", "title") == "Herbs"
   })
 }

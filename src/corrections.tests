@@ -1,7 +1,7 @@
 import keys
 import tasks
 import server/scenarios
-import ./museum { Desk, with_server }
+import ./museum { Desk, refusal, with_server }
 
 with scenarios
 with Keys, keys.KeyChecks = museum.fake_keys()
@@ -13,7 +13,7 @@ test "only a leaf that nothing depends on can be removed" {
     _ = desk.transcribe(2, :back, "Rosa")
     _ = desk.add_entry("Herbs", (3, :front), (5, :back))
     _ = desk.number(6, `{"type":"restarts","style":"roman"}`)
-    for leaf in [1, 2, 3, 5, 6] { expect desk.remove(leaf).text_at("code") == "leaf_in_use" }
+    for leaf in [1, 2, 3, 5, 6] { expect refusal(desk.remove(leaf)) == "409 leaf_in_use" }
     expect desk.remove(4).status() == 204 and desk.remove(4).status() == 404
     expect desk.pages("label") == "1 2 3 4 5 6 7 8 i ii"
     expect desk.column("", "contents", "last.label") == "8"
@@ -51,7 +51,7 @@ test "clearing away a mistaken leaf doesn't relabel the book" {
 
     reply = desk.fold(mistake, into: 1)
     expect desk.pages("label") == "1 2 3 4" and desk.pages("capture.image") == "p q r s"
-    expect museum.refusal(reply) == "409 numberings_differ"
+    expect refusal(reply) == "409 numberings_differ"
     expect desk.column("/shooting-list", "found", "side.leaf") == "{mistake} {mistake}"
 
     _ = desk.number(mistake, `{"type":"continues"}`)
@@ -110,7 +110,7 @@ test "whatever two leaves' numberings are, a fold leaves the kept one's alone" {
         if double == `{"type":"continues"}` or double == kept {
           expect reply.status() == 204
         } else {
-          expect museum.refusal(reply) == "409 numberings_differ"
+          expect refusal(reply) == "409 numberings_differ"
           expect museum.first_volume_rows() == stored
         }
       }
@@ -130,10 +130,10 @@ test "a fold that would lose work or reverse a chapter changes nothing" {
 
     before = desk.get("").body
     expect desk.fold(1, into: 1).status() == 400
-    expect desk.fold(1, into: 2).text_at("code") == "transcriptions_differ"
-    expect desk.fold(1, into: 3).text_at("error") == "A contents entry can't end before it starts."
-    expect desk.fold(4, into: 3).text_at("code") == "numberings_differ"
-    expect desk.fold(1, into: 5).text_at("code") == "leaf_not_merged"
+    expect refusal(desk.fold(1, into: 2)) == "409 transcriptions_differ"
+    expect refusal(desk.fold(1, into: 3)) == museum.runs_backward
+    expect refusal(desk.fold(4, into: 3)) == "409 numberings_differ"
+    expect refusal(desk.fold(1, into: 5)) == "409 leaf_not_merged"
     expect desk.get("").body == before
   })
 }
@@ -147,11 +147,11 @@ test "a fold is refused for an open session, then for its numberings, and then f
     found = desk.find_leaf(session, `{}`).int_at("leaves.0")
     _ = desk.transcribe(found, :front, "Viola")
 
-    expect museum.refusal(desk.fold(1, into: found)) == "409 leaf_not_merged"
+    expect refusal(desk.fold(1, into: found)) == "409 leaf_not_merged"
     _ = desk.merge([session])
-    expect museum.refusal(desk.fold(1, into: found)) == "409 numberings_differ"
+    expect refusal(desk.fold(1, into: found)) == "409 numberings_differ"
     _ = desk.number(1, `{"type":"continues"}`)
-    expect museum.refusal(desk.fold(1, into: found)) == "409 transcriptions_differ"
+    expect refusal(desk.fold(1, into: found)) == "409 transcriptions_differ"
     _ = desk.erase(found, :front)
     expect desk.fold(1, into: found).status() == 204
     expect museum.rows(desk.get(""), "pages", ["label", "transcription"]) == ["1 Rosa", "2 -"]

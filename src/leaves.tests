@@ -1,7 +1,7 @@
 import keys
 import tasks
 import server/scenarios
-import ./museum { Desk, with_server }
+import ./museum { Desk, refusal, with_server }
 
 with scenarios
 with Keys, keys.KeyChecks = museum.fake_keys()
@@ -49,7 +49,7 @@ test "a found leaf counts toward its volume's 5,000 until it's removed" {
     desk = Desk(leaves: 4_999)
     found = desk.find_leaf(desk.open(), `{}`).int_at("leaves.0")
     reply = desk.insert(`{}`)
-    expect museum.refusal(reply) == "409 volume_full"
+    expect refusal(reply) == "409 volume_full"
     expect reply.text_at("error") == "A volume has at most 5000 leaves."
     expect desk.insert(`{"after":9999}`).status() == 404
     expect desk.remove(found).status() == 204 and desk.insert(`{}`).status() == 201
@@ -61,7 +61,7 @@ test "a bad insertion changes nothing" {
     (desk, other) = (Desk(leaves: 1), Desk(leaves: 1))
     expect desk.insert(`{"before":1,"after":1}`).status() == 400
     expect desk.insert(`{"count":0}`).status() == 400
-    expect desk.insert(`{"count":5000}`).text_at("code") == "volume_full"
+    expect refusal(desk.insert(`{"count":5000}`)) == "409 volume_full"
     expect desk.number(1, `{"type":"restarts","style":"roman","first":0}`).status() == 400
 
     // Leaf 2 is the other volume's.

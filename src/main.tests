@@ -1,7 +1,7 @@
 import json
 import tasks
 import server/scenarios { anonymous, wait }
-import ./museum { Desk, admin, hire, with_server }
+import ./museum { Desk, admin, hire, refusal, with_server }
 
 with scenarios
 with Keys, KeyChecks = museum.fake_keys()
@@ -31,8 +31,7 @@ test "a curator adds a volume, and everyone sees it" {
 test "the first admin's token is a setting, so no route replaces or revokes it" {
   with_server(() => {
     for method in ["POST", "DELETE"] {
-      reply = admin().call(method, "/accounts/1/token", "")
-      expect reply.status() == 409 and reply.text_at("code") == "token_is_setting"
+      expect refusal(admin().call(method, "/accounts/1/token", "")) == "409 token_is_setting"
     }
   })
 }

@@ -3,7 +3,7 @@ import json
 import keys
 import random
 import server/scenarios { Reply }
-import ./museum { Desk, with_server }
+import ./museum { Desk, refusal, with_server }
 import ./sides { Face }
 
 with scenarios
@@ -217,7 +217,7 @@ fn expect_done_if(is_allowed: Bool, reply: Reply, status: Int = 204) -> Bool {
 }
 
 fn expect_refused(reply: Reply, code: Str) -> Bool {
-  expect reply.status() == 409 and reply.text_at("code") == code
+  expect refusal(reply) == "409 {code}"
   false
 }
 

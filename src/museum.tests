@@ -66,7 +66,13 @@ pub fn Desk.new(leaves: Int) -> Desk {
 
 pub fn Desk.get(self, path: Str) -> Reply { @curator.get("{@path}{path}") }
 
-pub fn refusal(reply: Reply) -> Text { "{reply.status()} {reply.text_at("code")}" }
+// Why a request was refused: its status and its code, or its message if it has no code.
+pub fn refusal(reply: Reply) -> Text {
+  body = json.parse(reply.body)
+  "{reply.status()} {body.at("code").opt_text() else body.at("error").text()}"
+}
+
+pub const runs_backward: Str = "409 A contents entry can't end before it starts."
 
 // A field, which may be nested as in "side.leaf". A null is "-".
 fn cell(item: json.Node, field: Str) -> Text {
@@ -193,7 +199,7 @@ pub fn Desk.erase(self, leaf: Int, face: Face) -> Reply {
   @curator.delete("{@path}/leaves/{leaf}/{face.name}/transcription")
 }
 
-pub fn entry(title: Str, first: (Int, Face), last: (Int, Face)) -> Text {
+fn entry(title: Str, first: (Int, Face), last: (Int, Face)) -> Text {
   json.object()
     .put("title", title)
     .put("first", side(first.0, first.1))

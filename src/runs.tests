@@ -84,8 +84,7 @@ test "a run that names its last side is refused while a leaf is doubled" {
     _ = desk.merge([1])
     images: List<Text?> = ["p", "q", "x", "y", "r", "s"]
     reply = desk.run(2, (1, :front), images, last: (2, :back))
-    expect placed(desk) == "" and reply.status() == 409
-    expect reply.text_at("code") == "run_ends_elsewhere"
+    expect placed(desk) == "" and refusal(reply) == "409 run_ends_elsewhere"
 
     _ = desk.fold(4, into: 3)
     expect desk.run(2, (1, :front), images, last: (2, :back)).status() == 201

@@ -1,7 +1,7 @@
 import keys
 import tasks
 import server/scenarios
-import ./museum { Desk, with_server }
+import ./museum { Desk, refusal, with_server }
 
 with scenarios
 with Keys, keys.KeyChecks = museum.fake_keys()
@@ -17,7 +17,7 @@ test "a leaf that a session finds joins the book when that session is merged" {
     expect desk.merge([session]).status() == 204
     expect desk.pages("side.leaf") == "1 1 3 3 2 2" and desk.pages("label") == "1 2 3 4 5 6"
     expect desk.column("/leaves", "items", "awaits_session") == "- - -"
-    expect desk.find_leaf(session, `{}`).text_at("code") == "session_merged"
+    expect refusal(desk.find_leaf(session, `{}`)) == "409 session_merged"
   })
 }
 
@@ -55,6 +55,6 @@ test "a merge may name a session twice, but has at most 1,000 items" {
     expect desk.column("/sessions", "items", "state") == "open"
     expect desk.merge([session, session]).status() == 204
     expect desk.column("/sessions", "items", "state") == "merged"
-    expect museum.refusal(desk.merge([session])) == "409 session_merged"
+    expect refusal(desk.merge([session])) == "409 session_merged"
   })
 }

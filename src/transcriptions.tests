@@ -37,7 +37,7 @@ test "a transcription is replaced, read back exactly and removed" {
     expect desk.get("/leaves/1/edge/transcription").status() == 404
 
     _ = desk.transcribe(1, :back, "Viola")
-    expect desk.curator.delete("{desk.path}{path}").status() == 204
+    expect desk.erase(1, :front).status() == 204
     expect desk.get(path).status() == 404 and desk.pages("transcription") == "- Viola"
   })
 }
