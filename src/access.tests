@@ -115,15 +115,7 @@ test "only an admin can use the account routes" {
 
 // Passes through each state, so that the generated requests have something to work on.
 fn set_up_team(name: Str) -> Customer {
-  curator = hire("{name} curator", :curator)
-  id = curator.post("/volumes", json.object().put("title", name).finish()).int_at("id")
-  desk = Desk {
-    path: "/volumes/{id}",
-    curator,
-    operator: hire("{name} operator", :operator),
-    reviewer: hire("{name} reviewer", :reviewer),
-  }
-
+  desk = Desk(leaves: 0, title: name)
   added = desk.insert(`{"count":6}`)
   leaf = added.int_at("leaves.0")
   (merged, open) = (desk.open(), desk.open())
@@ -145,11 +137,11 @@ fn set_up_team(name: Str) -> Customer {
   _ = desk.add_entry(name, (leaf, :front), (added.int_at("leaves.1"), :back))
   _ = desk.fold(added.int_at("leaves.2"), into: leaf)
   _ = desk.remove(added.int_at("leaves.3"))
-  _ = curator.post("/volumes", json.object().put("title", name).finish())
+  _ = desk.curator.post("/volumes", json.object().put("title", name).finish())
   for list in ["/volumes", "{desk.path}/sessions", "{desk.path}/captures"] {
-    next = curator.get("{list}?limit=1").text_at("next")
-    expect curator.get("{list}?after={next}").json_at("items.0")
-      == curator.get(list).json_at("items.1")
+    next = desk.curator.get("{list}?limit=1").text_at("next")
+    expect desk.curator.get("{list}?after={next}").json_at("items.0")
+      == desk.curator.get(list).json_at("items.1")
   }
 
   Customer { people: [desk.curator, desk.operator, desk.reviewer] }

@@ -9,19 +9,12 @@ import ./sides { Face }
 with scenarios
 with Keys, keys.KeyChecks = museum.fake_keys()
 
-fn is_saved(statement: sql.Statement) -> Bool {
-  with db.Pool = db.new_pool(), db.Db = test_db.of_scene() {
-    db.transaction(tx => tx.execute(statement)) catch _ { return false }
-  }
-
-  true
-}
-
-fn are_saved(first: sql.Statement, second: sql.Statement) -> Bool {
+// Runs one or two statements in a transaction of their own, and returns whether it was committed.
+fn is_saved(first: sql.Statement, second: sql.Statement? = none) -> Bool {
   with db.Pool = db.new_pool(), db.Db = test_db.of_scene() {
     db.transaction(tx => {
       tx.execute(first)
-      tx.execute(second)
+      if second is some(statement) { tx.execute(statement) }
     }) catch _ {
       return false
     }
@@ -31,11 +24,11 @@ fn are_saved(first: sql.Statement, second: sql.Statement) -> Bool {
 }
 
 // Tries a fold of leaf 1 that moves its work by this statement.
-fn is_fold_saved(move: sql.Statement) -> Bool { are_saved(move, "delete from leaf where id = 1") }
+fn is_fold_saved(move: sql.Statement) -> Bool { is_saved(move, "delete from leaf where id = 1") }
 
 // Declares shift 7, of session 1's captures 1 to 3 by two sides, and makes it by this statement.
 fn is_shift_saved(leaves: [Int], move: sql.Statement) -> Bool {
-  are_saved(
+  is_saved(
     """
       insert into shift (id, volume_id, session, first_capture, last_capture, distance, leaves)
       values (7, 1, 1, 1, 3, 2, {leaves}::bigint[])

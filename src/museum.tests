@@ -47,14 +47,14 @@ pub fn hire(name: Str, role: Role) -> TestClient {
 // ids count from 1 in each table.
 pub data Desk { path: Text, curator: TestClient, operator: TestClient, reviewer: TestClient }
 
-pub fn Desk.new(leaves: Int) -> Desk {
-  curator = hire("cora", :curator)
-  id = curator.post("/volumes", `{"title":"Herbal"}`).int_at("id")
+pub fn Desk.new(leaves: Int, title: Str = "Herbal") -> Desk {
+  curator = hire("{title} curator", :curator)
+  id = curator.post("/volumes", json.object().put("title", title).finish()).int_at("id")
   desk = Desk {
     path: "/volumes/{id}",
     curator,
-    operator: hire("otto", :operator),
-    reviewer: hire("rita", :reviewer),
+    operator: hire("{title} operator", :operator),
+    reviewer: hire("{title} reviewer", :reviewer),
   }
 
   if leaves > 0 {
