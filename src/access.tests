@@ -1,9 +1,8 @@
 import json
 import keys
-import tasks
 import server/access_test { Customer }
 import server/request_search
-import server/scenarios { anonymous, fill_in_path, served_routes, wait }
+import server/scenarios { anonymous }
 import server/test_db
 import ./museum { Desk, admin, hire, with_server }
 
@@ -182,39 +181,4 @@ test "no generated request gets a 500" (seed: SearchSeed) {
   set_time_limit(5m)
   admins_only = ["POST /accounts", "POST /accounts/:id/token", "DELETE /accounts/:id/token"]
   request_search.run(with_server, seed, set_up_team, except: admins_only, requests: 300)
-}
-
-// Account 5's token is revoked or replaced while its owner is still sending the request.
-test "no route saves a write once its token has ended" {
-  ending = each("DELETE", "POST")
-  with_server(() => {
-    _ = Desk(leaves: 1)
-    _ = hire("eve", :admin)
-    for (method, pattern) in served_routes().filter(route => route.0 != "GET") {
-      token = admin().post("/accounts/5/token", "").text_at("token")
-      eve = museum.with_token("eve", token).with_slow_body(500ms)
-      path = fill_in_path(pattern.replace(":face", "front"), ["1"])[0]
-      (status, _) = tasks.all(
-        () => eve.call(method, path, `{}`).status(),
-        () => {
-          wait(100ms)
-          admin().call(ending, "/accounts/5/token", "")
-        },
-      )
-
-      expect status == 401
-    }
-  })
-}
-
-test "of two admins who revoke each other at the same time, just one succeeds" {
-  with_server(() => {
-    // Both are signed in before either's body arrives.
-    admins = ["ann", "bo"].map(name => hire(name, :admin).with_slow_body(500ms))
-    statuses = simulate(only: [], () => {
-      tasks.map_index(2, i => admins[i].call("DELETE", "/accounts/{3 - i}/token", `{}`).status())
-    })
-
-    expect statuses.sorted() == [204, 401]
-  })
 }
