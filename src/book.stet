@@ -7,16 +7,16 @@ import server/row_ids { Id }
 import server/verbs { Verbs }
 import ./access { Bearer, Sessions, Viewer, Volumes }
 import ./captures
+import ./chapters { Entry, Located }
 import ./contents
 import ./delivery { Delivery }
 import ./leaves
 import ./pages { Leaf, Page, max_rows }
-import ./ranges { Entry, Located }
+import ./sessions
 import ./shooting { ShootingList }
 import ./shots { Shot, Verdict }
 import ./sides { Side }
 import ./transcriptions
-import ./sessions
 
 pub fn add_routes(edit router: http.Router<Bearer>) {
   // These read a whole volume. test/largest.py tries the largest that the quotas allow.
@@ -113,11 +113,11 @@ fn bind(
 
   claim if succeeds {
     result.0 == pages.lay_out(all_leaves.filter(leaf => leaf.awaits_session is none), taken, texts)
-      and result.1 == ranges.table_of_contents(entries, result.0)
+      and result.1 == chapters.table_of_contents(entries, result.0)
   }
 
   laid_out = pages.lay_out(pages.in_book(all_leaves), taken, texts)
-  located = ranges.table_of_contents(entries, laid_out)
+  located = chapters.table_of_contents(entries, laid_out)
   (laid_out, located)
 }
 

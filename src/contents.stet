@@ -9,8 +9,8 @@ import server/row
 import server/row_ids { Id }
 import server/verbs { Verbs }
 import ./access { Bearer, Curator, Leaves, Locked, Volumes }
+import ./chapters
 import ./leaves
-import ./ranges
 import ./sides { Face, Side }
 import ./volumes { Title }
 
@@ -31,8 +31,8 @@ data Stored is Row {
   last_face: Face,
 }
 
-pub fn all_entries(edit tx: Tx, volume: Id<Volumes>) -> List<ranges.Entry> {
-  tx.all<Stored>("select * from {access.entries(volume)}").map(stored => ranges.Entry {
+pub fn all_entries(edit tx: Tx, volume: Id<Volumes>) -> List<chapters.Entry> {
+  tx.all<Stored>("select * from {access.entries(volume)}").map(stored => chapters.Entry {
     id: stored.id,
     title: stored.title,
     first: Side { leaf: stored.first_leaf, face: stored.first_face },

@@ -22,11 +22,11 @@ const max_bytes_per_volume = 32_000_000
 
 type PageText = Text where it.size <= 100_000
 data Transcription is Json, Row { text: PageText }
-data Placed is Row { side: Side, text: Text }
+data Stored is Row { side: Side, text: Text }
 
 pub fn by_side(edit tx: Tx, volume: Id<Volumes>) -> Map<Side, Text> {
-  rows = tx.all<Placed>("select * from {access.transcriptions(volume)}")
-  Map.of(rows, placed => (placed.side, placed.text))
+  rows = tx.all<Stored>("select * from {access.transcriptions(volume)}")
+  Map.of(rows, stored => (stored.side, stored.text))
 }
 
 fn show(viewer: Viewer, edit tx: Tx, leaf: Id<Leaves>, face: Face) -> Transcription {

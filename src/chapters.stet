@@ -1,4 +1,4 @@
-// Finds the pages that contents entries start and end on.
+// Finds the pages that chapters and other contents entries start and end on.
 import json { Json }
 import ./pages { Page }
 import ./sides { Side }
