@@ -10,7 +10,7 @@ import server/row_ids { Id }
 import server/verbs { Verbs }
 import ./access { Bearer, Curator, Leaves, Locked, Sessions, Viewer, Volumes }
 import ./labels { Numbering }
-import ./pages
+import ./pages { Leaf }
 import ./sessions
 
 pub fn add_routes(edit router: http.Router<Bearer>) {
@@ -23,42 +23,37 @@ const max_leaves = 5_000
 
 data Stored is Row {
   id: Id<Leaves>,
-  place: Int,
+  place: Int,  // It only sorts the leaves, and may have gaps.
   numbering: json.AsText<Numbering>,
   found_in: Id<Sessions>?,
 }
 
-pub data Placed {
-  id: Id<Leaves>,
-  place: Int,  // It only sorts the leaves, and may have gaps.
-  numbering: Numbering,
-  awaits_session: Id<Sessions>?,  // The leaf isn't in the book until this session is merged.
-}
-
-fn Stored.placed(self, merged: Set<Id<Sessions>>) -> Placed {
+fn Stored.leaf(self, merged: Set<Id<Sessions>>) -> Leaf {
   awaits_session = if @found_in is some(finder) and merged.has(finder) { none } else { @found_in }
-  Placed { id: @id, place: @place, numbering: @numbering.value, awaits_session }
+  Leaf { id: @id, numbering: @numbering.value, awaits_session }
 }
 
-pub fn find(edit tx: Tx, volume: Id<Volumes>, id: Id<Leaves>) -> Placed {
-  found = tx.find<Stored>(access.leaves(volume), id)
+fn find_stored(edit tx: Tx, volume: Id<Volumes>, id: Id<Leaves>) -> Stored {
+  tx.find<Stored>(access.leaves(volume), id)
     else fail error.not_found("This volume has no such leaf.")
-  found.placed(sessions.merged_ids(edit tx, volume))
+}
+
+pub fn find(edit tx: Tx, volume: Id<Volumes>, id: Id<Leaves>) -> Leaf {
+  stored = find_stored(edit tx, volume, id)
+  stored.leaf(sessions.merged_ids(edit tx, volume))
 }
 
 pub fn not_merged() -> error.Error {
   error.conflict("The session that found that leaf hasn't been merged.", code: "leaf_not_merged")
 }
 
-pub fn in_order(edit tx: Tx, volume: Id<Volumes>) -> List<pages.Leaf> {
+pub fn in_order(edit tx: Tx, volume: Id<Volumes>) -> List<Leaf> {
   merged = sessions.merged_ids(edit tx, volume)
-  tx.all<Stored>("select * from {access.leaves(volume)} order by place").map(found => {
-    leaf = found.placed(merged)
-    pages.Leaf { id: leaf.id, numbering: leaf.numbering, awaits_session: leaf.awaits_session }
-  })
+  tx.all<Stored>("select * from {access.leaves(volume)} order by place")
+    .map(stored => stored.leaf(merged))
 }
 
-data Listing is Json { items: List<pages.Leaf> }
+data Listing is Json { items: List<Leaf> }
 
 fn list_leaves(viewer: Viewer, edit tx: Tx) -> Listing {
   Listing { items: in_order(edit tx, viewer.volume) }
@@ -124,8 +119,8 @@ pub fn insert(edit tx: Tx, volume: Locked, new: NewLeaves, found_in: Id<Sessions
 fn first_place(edit tx: Tx, volume: Locked, new: NewLeaves) -> Int {
   match (new.before, new.after) {
     (some(_), some(_)) => fail error.bad_request("Give before or after, but not both.")
-    (some(next), none) => find(edit tx, volume.id, next).place
-    (none, some(previous)) => find(edit tx, volume.id, previous).place + 1
+    (some(next), none) => find_stored(edit tx, volume.id, next).place
+    (none, some(previous)) => find_stored(edit tx, volume.id, previous).place + 1
     (none, none) =>
       row.required(tx.one<Int>("select coalesce(max(place), 0) + 1 from {volume.leaves()}"))
   }
