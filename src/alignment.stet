@@ -1,7 +1,7 @@
 // Counts along a session's sides, to find where its captures land.
 import sql { Row }
 import server/row_ids { Id }
-import ./access { Leaves, Sessions }
+import ./access { Captures, Leaves, Sessions }
 import ./pages { Leaf }
 import ./sides { Side }
 
@@ -88,7 +88,7 @@ pub type Distance = Int
   where -10_000 <= it <= 10_000 and it != 0, "must be -10000 to 10000, and not 0"
 
 // All that a shift needs to know of a capture.
-pub data Placement { id: Int, side: Side, is_pinned: Bool }
+pub data Placement { id: Id<Captures>, side: Side, is_pinned: Bool }
 pub Placement is Row
 
 pub spec fn are_distinct(sides: [Side]) -> Bool {
@@ -150,7 +150,7 @@ pub fn shift_can_be_undone(sides: [Side], moving: [Placement], distance: Distanc
 
 // The lowest id of those whose pin has landed on another. `held` has the sides where a capture that
 // isn't moving is pinned.
-pub fn first_clash(moved: [Placement], held: Set<Side>) -> Int? {
+pub fn first_clash(moved: [Placement], held: Set<Side>) -> Id<Captures>? {
   claim if result is some(id) {
     any capture in moved {
       capture.id == id and capture.is_pinned and held.has(capture.side)

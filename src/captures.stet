@@ -26,6 +26,7 @@ pub fn add_routes(edit router: http.Router<Bearer>) {
 
 const max_captures = 50_000
 
+// A capture as the API shows it.
 data Capture {
   id: Id<Captures>,
   session: Id<Sessions>,
@@ -39,32 +40,19 @@ data Capture {
 Capture is Json { writes_null = true }
 Capture is Row
 
-// Leaves out the reason, which can be long.
-data ShotRow is Row {
-  id: Int,
-  session: Id<Sessions>,
-  side: Side,
-  image: Text,
-  verdict: Verdict,
-  is_pinned: Bool,
-}
-
-fn ShotRow.shot(self, merged: Set<Id<Sessions>>) -> Shot {
-  is_merged = merged.has(@session)
-  Shot {
-    id: @id,
-    session: @session,
-    side: @side,
-    image: @image,
-    verdict: @verdict,
-    is_pinned: @is_pinned,
-    is_merged,
-  }
+fn load_shots(edit tx: Tx, volume: Id<Volumes>, rows: sql.Rows<Captures>) -> List<Shot> {
+  merged = sessions.merged_ids(edit tx, volume)
+  var loaded = tx.all<Shot>("select * from {rows}")
+  for edit shot in loaded { shot.is_merged = merged.has(shot.session) }
+  loaded
 }
 
 pub fn all_shots(edit tx: Tx, volume: Id<Volumes>) -> List<Shot> {
-  merged = sessions.merged_ids(edit tx, volume)
-  tx.all<ShotRow>("select * from {access.captures(volume)}").map(found => found.shot(merged))
+  load_shots(edit tx, volume, access.captures(volume))
+}
+
+fn find_shot(edit tx: Tx, volume: Id<Volumes>, id: Id<Captures>) -> Shot {
+  error.found(load_shots(edit tx, volume, access.captures(volume).where("id = {id}")).first())
 }
 
 data Filter is http.Query {
@@ -163,8 +151,7 @@ fn reject(reviewer: Reviewer, edit tx: Tx, capture: Id<Captures>, rejection: Rej
 
 fn pin(reviewer: Reviewer, edit tx: Tx, capture: Id<Captures>) {
   rows = reviewer.volume.captures()
-  found = error.found(tx.find<ShotRow>(rows, capture))
-  shot = found.shot(sessions.merged_ids(edit tx, reviewer.volume.id))
+  shot = find_shot(edit tx, reviewer.volume.id, capture)
   if not shot.is_usable() {
     fail error.conflict(
       "Only an accepted capture of a merged session can be pinned.",

@@ -1,7 +1,7 @@
 // Lays a volume's leaves out as pages.
 import json { Json }
 import server/row_ids { Id }
-import ./access { Leaves, Sessions }
+import ./access { Captures, Leaves, Sessions }
 import ./labels { Numbering }
 import ./shots { Shot, Status }
 import ./sides { Side }
@@ -15,7 +15,7 @@ pub Leaf is Json { writes_null = true }
 
 pub fn in_book(leaves: [Leaf]) -> List<Leaf> { leaves.filter(leaf => leaf.awaits_session is none) }
 
-pub data Picture { id: Int, image: Text }
+pub data Picture { id: Id<Captures>, image: Text }
 
 // `position` counts every side of the book from 1, whatever its label is.
 pub data Page {

@@ -2,23 +2,27 @@
 import json { Json }
 import sql { Row }
 import server/row_ids { Id }
-import ./access { Sessions }
+import ./access { Captures, Sessions }
 import ./sides { Side }
 
 pub type Verdict = pending | accepted | rejected
 pub Verdict is Json
 pub Verdict is Row
 
-// A capture, with whether its session is merged. Ids rise in the order of registration.
+// What the book needs of a capture. A whole volume's are loaded at once, so this leaves out a
+// rejection's reason, which can be long.
 pub data Shot {
-  id: Int,
+  id: Id<Captures>,  // Ids rise in the order of registration.
   session: Id<Sessions>,
   side: Side,
   image: Text,
   verdict: Verdict,
   is_pinned: Bool,
-  is_merged: Bool,
+  is_merged: Bool = false,
 }
+
+// `is_merged` comes from the session's row, so captures.load_shots fills it in.
+pub Shot is Row { skip is_merged }
 
 pub fn Shot.is_usable(self) -> Bool { @verdict is :accepted and @is_merged }
 
