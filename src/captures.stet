@@ -92,40 +92,48 @@ pub fn check_can_shoot(edit tx: Tx, volume: Locked, session: Id<Sessions>, side:
   }
 }
 
-fn check_room(edit tx: Tx, volume: Locked, count: Size) {
-  if row.required(tx.one<Int>("select count(*) from {volume.captures()}")) > max_captures - count {
-    fail error.conflict("A volume has at most {max_captures} captures.", code: "volume_full")
-  }
-}
-
 fn register(
   operator: Operator,
   edit tx: Tx,
   session: Id<Sessions>,
   new: NewCapture,
 ) -> Created<Capture> {
-  volume = operator.volume
-  check_can_shoot(edit tx, volume, session, new.side)
-  check_room(edit tx, volume, 1)
-  added = tx.execute_one<Capture>("""
-    insert into {volume.captures()} (volume_id, session, leaf, face, image)
-    values ({volume.id}, {session}, {new.side.leaf}, {new.side.face}, {new.image}) returning *
-    """)
-  Created(row.required(added))
+  NewCapture { side, image } = new
+  check_can_shoot(edit tx, operator.volume, session, side)
+  id = insert(edit tx, operator.volume, session, [(side, image)])[0]
+  Created(Capture { id, session, side, image, verdict: :pending, reason: none, is_pinned: false })
 }
 
-data NewRow is Row { volume_id: Id<Volumes>, session: Id<Sessions>, side: Side, image: Text }
+// The face is Text, since a variant would cost insert_all a round trip to learn its column's type.
+data NewRow is Row {
+  volume_id: Id<Volumes>,
+  session: Id<Sessions>,
+  leaf: Id<Leaves>,
+  face: Text,
+  image: Text,
+}
 
-// Returns their ids, in order. The caller checks that the session can shoot these sides.
-pub fn register_all(
+// Adds pending captures, and returns their ids, in order. The caller checks that the session can
+// shoot these sides.
+pub fn insert(
   edit tx: Tx,
   volume: Locked,
   session: Id<Sessions>,
   placed: [(Side, Image)],
 ) -> List<Id<Captures>> {
-  check_room(edit tx, volume, placed.size)
   rows = volume.captures()
-  added = placed.map(((side, image)) => NewRow { volume_id: volume.id, session, side, image })
+  if row.required(tx.one<Int>("select count(*) from {rows}")) > max_captures - placed.size {
+    fail error.conflict("A volume has at most {max_captures} captures.", code: "volume_full")
+  }
+
+  added = placed.map(((side, image)) => NewRow {
+    volume_id: volume.id,
+    session,
+    leaf: side.leaf,
+    face: side.face.name,
+    image,
+  })
+
   _ = tx.insert_all(rows, added)
   tx.all<Id<Captures>>("select id from {rows} order by id desc limit {added.size}").reversed()
 }

@@ -28,8 +28,8 @@ data Stored is Row {
   found_in: Id<Sessions>?,
 }
 
-fn Stored.leaf(self, merged: Set<Id<Sessions>>) -> Leaf {
-  awaits_session = if @found_in is some(finder) and merged.has(finder) { none } else { @found_in }
+fn Stored.leaf<E>(self, is_merged: fn(Id<Sessions>) -> Bool fails E) -> Leaf {
+  awaits_session = if @found_in is some(finder) and is_merged(finder) { none } else { @found_in }
   Leaf { id: @id, numbering: @numbering.value, awaits_session }
 }
 
@@ -40,7 +40,7 @@ fn find_stored(edit tx: Tx, volume: Id<Volumes>, id: Id<Leaves>) -> Stored {
 
 pub fn find(edit tx: Tx, volume: Id<Volumes>, id: Id<Leaves>) -> Leaf {
   stored = find_stored(edit tx, volume, id)
-  stored.leaf(sessions.merged_ids(edit tx, volume))
+  stored.leaf(finder => sessions.find(edit tx, volume, finder).state is :merged)
 }
 
 pub fn not_merged() -> error.Error {
@@ -50,7 +50,7 @@ pub fn not_merged() -> error.Error {
 pub fn in_order(edit tx: Tx, volume: Id<Volumes>) -> List<Leaf> {
   merged = sessions.merged_ids(edit tx, volume)
   tx.all<Stored>("select * from {access.leaves(volume)} order by place")
-    .map(stored => stored.leaf(merged))
+    .map(stored => stored.leaf(finder => merged.has(finder)))
 }
 
 data Listing is Json { items: List<Leaf> }

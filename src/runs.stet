@@ -66,7 +66,7 @@ fn register(
     }
   }
 
-  Created(Registered { captures: captures.register_all(edit tx, volume, session, placed) })
+  Created(Registered { captures: captures.insert(edit tx, volume, session, placed) })
 }
 
 type CaptureRows = sql.Writable<Captures, sql.Everyone>
