@@ -8,7 +8,11 @@ import ./sides { Side }
 pub data OffTheBook {}
 pub data EndsElsewhere {}
 
-// The book's leaves and those that this session found.
+// A session can shoot the book's leaves, and those that it found.
+pub fn can_shoot(session: Id<Sessions>, leaf: Leaf) -> Bool {
+  leaf.awaits_session is none or leaf.awaits_session == session
+}
+
 pub fn leaves_of(session: Id<Sessions>, leaves: [Leaf]) -> List<Id<Leaves>> {
   claim every leaf in leaves {
     if (leaf.awaits_session else session) == session { result.has(leaf.id) }
@@ -21,9 +25,7 @@ pub fn leaves_of(session: Id<Sessions>, leaves: [Leaf]) -> List<Id<Leaves>> {
     }
   }
 
-  leaves
-    .filter(leaf => leaf.awaits_session is none or leaf.awaits_session == session)
-    .map(leaf => leaf.id)
+  leaves.filter(leaf => can_shoot(session, leaf)).map(leaf => leaf.id)
 }
 
 pub fn sides_of(leaves: [Id<Leaves>]) -> List<Side> {

@@ -10,6 +10,7 @@ import server/row
 import server/row_ids { Id }
 import server/verbs { Verbs }
 import ./access { Bearer, Captures, Leaves, Locked, Operator, Reviewer, Sessions, Viewer, Volumes }
+import ./alignment
 import ./leaves
 import ./sessions
 import ./shots { Shot, Verdict }
@@ -84,23 +85,19 @@ pub type Image = ImageText
 
 data NewCapture is Json { side: Side, image: Image }
 
-pub fn check_can_shoot(edit tx: Tx, volume: Locked, session: Id<Sessions>, side: Side) {
-  sessions.check_open(edit tx, volume, session)
-  if leaves.find(edit tx, volume.id, side.leaf).awaits_session is some(finder)
-      and finder != session {
-    fail leaves.not_merged()
-  }
-}
-
 fn register(
   operator: Operator,
   edit tx: Tx,
   session: Id<Sessions>,
   new: NewCapture,
 ) -> Created<Capture> {
+  volume = operator.volume
   NewCapture { side, image } = new
-  check_can_shoot(edit tx, operator.volume, session, side)
-  id = insert(edit tx, operator.volume, session, [(side, image)])[0]
+  sessions.check_open(edit tx, volume, session)
+  leaf = leaves.find(edit tx, volume.id, side.leaf)
+  if not alignment.can_shoot(session, leaf) { fail leaves.not_merged() }
+
+  id = insert(edit tx, volume, session, [(side, image)])[0]
   Created(Capture { id, session, side, image, verdict: :pending, reason: none, is_pinned: false })
 }
 

@@ -53,9 +53,14 @@ fn register(
   run: NewRun,
 ) -> Created<Registered> {
   volume = operator.lock_volume(edit tx)
-  captures.check_can_shoot(edit tx, volume, session, run.first)
-  sides = alignment.sides_of(alignment.leaves_of(session, leaves.in_order(edit tx, volume.id)))
-  start = sides.find(run.first) else panic("a session can only shoot its own sides")
+  sessions.check_open(edit tx, volume, session)
+  sides = sessions.own_sides(edit tx, volume.id, session)
+  start = sides.find(run.first) else {
+    // The leaf is either unknown, which gets 404, or awaits another session.
+    _ = leaves.find(edit tx, volume.id, run.first.leaf)
+    fail leaves.not_merged()
+  }
+
   placed = alignment.place_run(sides, start, run.step, run.images, run.last) catch refusal {
     fail match refusal {
       OffTheBook(_) => off_the_book()
@@ -110,10 +115,8 @@ fn shift(reviewer: Reviewer, edit tx: Tx, session: Id<Sessions>, wanted: Shift) 
     select * from {volume.captures()}
     where is_pinned and not (session = {session} and id between {from} and {to})
     """)
-  own_leaves = alignment.leaves_of(session, leaves.in_order(edit tx, volume.id))
-  moved = alignment.shift(alignment.sides_of(own_leaves), moving, by) catch _ {
-    fail off_the_book()
-  }
+  sides = sessions.own_sides(edit tx, volume.id, session)
+  moved = alignment.shift(sides, moving, by) catch _ { fail off_the_book() }
 
   if alignment.first_clash(moved, Set.of(held)) is some(id) {
     fail error.conflict(
@@ -123,6 +126,7 @@ fn shift(reviewer: Reviewer, edit tx: Tx, session: Id<Sessions>, wanted: Shift) 
   }
 
   // The database checks the moves against this row, and has no more use for the previous one.
+  own_leaves = sides.filter(side => side.face is :front).map(side => side.leaf)
   tx.execute("delete from {volume.shifts()}")
   declared = tx.execute_one<Int>("""
     insert into {volume.shifts()} (volume_id, session, first_capture, last_capture, distance, leaves)

@@ -9,7 +9,9 @@ import server/row
 import server/row_ids { Id }
 import server/verbs { Verbs }
 import ./access { Bearer, Curator, Locked, Operator, Sessions, Viewer, Volumes }
+import ./alignment
 import ./leaves
+import ./sides { Side }
 import ./volumes { Title }
 
 pub fn add_routes(edit router: http.Router<Bearer>) {
@@ -52,6 +54,11 @@ pub fn check_open(edit tx: Tx, volume: Locked, id: Id<Sessions>) {
   if find(edit tx, volume.id, id).state is :merged {
     fail error.conflict("That session has already been merged.", code: "session_merged")
   }
+}
+
+// The sides that a session's runs and shifts count along.
+pub fn own_sides(edit tx: Tx, volume: Id<Volumes>, id: Id<Sessions>) -> List<Side> {
+  alignment.sides_of(alignment.leaves_of(id, leaves.in_order(edit tx, volume)))
 }
 
 // A found leaf holds its place among all of the volume's leaves from now on. So the book's order
