@@ -16,14 +16,16 @@ import ./contents
 import ./corrections
 import ./database
 import ./leaves
+import ./ranges
 import ./runs
 import ./sessions
+import ./shifts
 import ./transcriptions
 import ./volumes
 
 // Outside a fold, the database only lets a capture change side if a shift is declared in this
 // table.
-claim never uses access.Locked.shifts except [runs.shift]
+claim never uses access.Locked.shifts except [shifts.shift]
 
 // Only a curator's own edit or a fold can write a transcription or an entry.
 claim never uses access.Locked.transcriptions except [
@@ -46,8 +48,18 @@ fn add_photography_routes(edit router: http.Router<Bearer>) {
 
   leaves.add_routes(edit router)
   sessions.add_routes(edit router)
+  add_capture_routes(edit router)
+}
+
+fn add_capture_routes(edit router: http.Router<Bearer>) {
+  // These change no label, since labels come from the leaves, and from which sessions are merged.
+  claim never uses access.Locked.leaves
+  claim never uses access.Locked.sessions
+
   captures.add_routes(edit router)
   runs.add_routes(edit router)
+  ranges.add_routes(edit router)
+  shifts.add_routes(edit router)
 }
 
 fn add_routes(edit router: http.Router<Bearer>) {
