@@ -16,7 +16,7 @@ test "captures are registered, reviewed and listed" {
     for leaf in [1, 2] { _ = desk.shoot(tuesday, leaf, :back) }
 
     expect desk.accept(1).status() == 204 and desk.reject(2).status() == 204
-    expect desk.column("/captures", "items", "verdict") == "accepted rejected pending"
+    expect desk.verdicts() == "accepted rejected pending"
     expect desk.column("/captures", "items", "reason") == "- blurred -"
     expect desk.column("/captures?verdict=pending", "items", "id") == "3"
     expect desk.column("/captures?session=2", "items", "id") == "2 3"
@@ -89,7 +89,7 @@ test "a rejection is final, even if someone accepts at the same time" {
     id = desk.shoot(desk.open(), 1, :front).int_at("id")
     _ = tasks.map_index(2, i => if i == rejecter { desk.reject(id) } else { desk.accept(id) })
     expect refusal(desk.accept(id)) == "409 capture_rejected"
-    expect desk.column("/captures", "items", "verdict") == "rejected"
+    expect desk.verdicts() == "rejected"
   })
 }
 

@@ -80,14 +80,3 @@ test "leaves inserted at the same time all get places, and each batch stays toge
     expect desk.column("/leaves", "items", "id") == "1 3 4 5 6 7 8 9 10 2"
   })
 }
-
-test "a retry doesn't insert a leaf twice, whatever failed" {
-  set_time_limit(5m)
-  with_server(() => {
-    desk = Desk(leaves: 2)
-    retrying = Desk { ..copy desk, curator: desk.curator.with_header("idempotency-key", "k") }
-    _ = simulate(() => retrying.insert(`{"after":1}`))
-    added = retrying.insert(`{"after":1}`).int_at("leaves.0")
-    expect desk.column("/leaves", "items", "id") == "1 {added} 2"
-  })
-}

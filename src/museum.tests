@@ -95,6 +95,13 @@ pub fn Desk.column(self, path: Str, list: Str, field: Str) -> Text {
 
 pub fn Desk.pages(self, field: Str) -> Text { @column("", "pages", field) }
 
+// Each capture's image and side, in the order of registration.
+pub fn Desk.placed(self) -> Text {
+  rows(@get("/captures"), "items", ["image", "side.leaf", "side.face"]).join(", ")
+}
+
+pub fn Desk.verdicts(self) -> Text { @column("/captures", "items", "verdict") }
+
 pub fn Desk.insert(self, body: Str) -> Reply { @curator.post("{@path}/leaves", body) }
 
 pub fn Desk.number(self, leaf: Int, numbering: Str) -> Reply {
