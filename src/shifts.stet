@@ -1,14 +1,15 @@
 // Moves a range of captures along its session's sides, as when a run skipped a side.
 import error
 import json { Json }
+import sql
 import server/db { Tx }
 import server/http
 import server/row
 import server/row_ids { Id }
 import server/verbs { Verbs }
-import ./access { Bearer, Captures, Reviewer, Sessions }
+import ./access { Bearer, Captures, Locked, Reviewer, Sessions }
 import ./alignment { Distance, Placement }
-import ./ranges { CaptureRows, Range }
+import ./ranges { Range }
 import ./runs
 import ./sessions
 import ./sides { Side }
@@ -25,39 +26,56 @@ data Moved is Json { moved: Int }
 
 fn shift(reviewer: Reviewer, edit tx: Tx, session: Id<Sessions>, wanted: Shift) -> Moved {
   volume = reviewer.volume
-  Shift { from, to, by } = wanted
-  rows = Range { from, to }.rows(edit tx, volume, session)
+  in_range = Range { from: wanted.from, to: wanted.to }.condition(edit tx, volume, session)
+  rows = volume.captures().where(in_range)
   moving = tx.all<Placement>("select * from {rows} order by id")
-  held = tx.all<Side>("""
-    select * from {volume.captures()}
-    where is_pinned and not (session = {session} and id between {from} and {to})
-    """)
   sides = sessions.own_sides(edit tx, volume.id, session)
-  moved = alignment.shift(sides, moving, by) catch _ { fail runs.off_the_book() }
 
+  moved = alignment.shift(sides, moving, wanted.by) catch _ { fail runs.off_the_book() }
+  check_pins(edit tx, volume, in_range, moved)
+
+  shift_id = declare(edit tx, volume, session, wanted, sides)
+  save_placements(edit tx, rows, shift_id, moved)
+  Moved { moved: moved.size }
+}
+
+// Refuses to land a pin on that of a capture outside the range.
+fn check_pins(edit tx: Tx, volume: Locked, in_range: sql.Where<Captures>, moved: [Placement]) {
+  staying = volume.captures().where("not ({in_range})")
+  held = tx.all<Side>("select * from {staying} where is_pinned")
   if alignment.first_clash(moved, Set.of(held)) is some(id) {
     fail error.conflict(
       "Capture {id} is pinned, and would land where another is pinned.",
       code: "pins_clash",
     )
   }
-
-  // The database checks the moves against this row, and has no more use for the previous one.
-  own_leaves = sides.filter(side => side.face is :front).map(side => side.leaf)
-  tx.execute("delete from {volume.shifts()}")
-  declared = tx.execute_one<Int>("""
-    insert into {volume.shifts()} (volume_id, session, first_capture, last_capture, distance, leaves)
-    values ({volume.id}, {session}, {from}, {to}, {by}, {own_leaves}::bigint[]) returning id
-    """)
-
-  // A side can't have two pins even for a moment, so they all come off before any lands.
-  tx.execute("update {rows} set is_pinned = false where is_pinned")
-  save_placements(edit tx, rows, row.required(declared), moved)
-  Moved { moved: moved.size }
 }
+
+// Adds the row that the database checks the moves against, and returns its id. The database has no
+// more use for the previous one.
+fn declare(
+  edit tx: Tx,
+  volume: Locked,
+  session: Id<Sessions>,
+  wanted: Shift,
+  sides: [Side],
+) -> Int {
+  Shift { from, to, by } = wanted
+  leaves = sides.filter(side => side.face is :front).map(side => side.leaf)
+  tx.execute("delete from {volume.shifts()}")
+  row.required(tx.execute_one<Int>("""
+    insert into {volume.shifts()} (volume_id, session, first_capture, last_capture, distance, leaves)
+    values ({volume.id}, {session}, {from}, {to}, {by}, {leaves}::bigint[]) returning id
+    """))
+}
+
+type CaptureRows = sql.Writable<Captures, sql.Everyone>
 
 // `moved` has each of the rows, sorted by id, since width_bucket finds them by a binary search.
 fn save_placements(edit tx: Tx, rows: CaptureRows, shift_id: Int, moved: [Placement]) {
+  // A side can't have two pins even for a moment, so they all come off before any lands.
+  tx.execute("update {rows} set is_pinned = false where is_pinned")
+
   ids = moved.map(capture => capture.id)
   leaf_ids = moved.map(capture => capture.side.leaf)
   are_fronts = moved.map(capture => capture.side.face is :front)
