@@ -1,7 +1,6 @@
 // The delivery list: which picture to copy to which name, when the book goes out as a folder.
 import json { Json }
-import ./pages { Leaf, Page, max_rows }
-import ./shooting { Gap }
+import ./pages { Gap, Leaf, Page, are_gaps_of, gap_of, max_rows }
 import ./shots { Shot }
 
 pub data File { name: Text, image: Text, label: Text? }
@@ -21,7 +20,7 @@ pub fn list(leaves: [Leaf], taken: [Shot]) -> Delivery {
       .filter(page => page.capture is not none),
   )
 
-  claim shooting.are_gaps_of(
+  claim are_gaps_of(
     result.missing,
     pages.lay_out(leaves.filter(leaf => leaf.awaits_session is none), taken, Map())
       .filter(page => page.capture is none),
@@ -35,7 +34,7 @@ pub fn list(leaves: [Leaf], taken: [Shot]) -> Delivery {
   claim if 2 * leaves.size <= 99_999 { have_rising_names(result.files) }
 
   book = pages.lay_out(pages.in_book(leaves), taken, Map())
-  missing = book.filter(page => page.capture is none).map(shooting.gap_of)
+  missing = book.filter(page => page.capture is none).map(gap_of)
   Delivery { files: files_of(book), missing }
 }
 

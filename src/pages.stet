@@ -94,3 +94,21 @@ spec fn is_pictured_right(page: Page, taken: [Shot]) -> Bool {
     shot.id == shown.id and shot.image == shown.image and is_best(page, shot, taken)
   }
 }
+
+// A page with no picture, as the shooting list and the delivery give it.
+pub data Gap { position: Int, side: Side, label: Text?, status: Status }
+pub Gap is Json { writes_null = true }
+
+pub fn gap_of(page: Page) -> Gap {
+  Gap { position: page.position, side: page.side, label: page.label, status: page.status }
+}
+
+// The gaps are just these pages, in the same order.
+pub spec fn are_gaps_of(listed: [Gap], wanted: [Page]) -> Bool {
+  listed.size == wanted.size and every i, page in wanted {
+    listed[i].position == page.position
+      and listed[i].side == page.side
+      and listed[i].label == page.label
+      and listed[i].status == page.status
+  }
+}

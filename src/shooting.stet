@@ -2,12 +2,9 @@
 import json { Json }
 import server/row_ids { Id }
 import ./access { Sessions }
-import ./pages { Leaf, Page, max_rows }
+import ./pages { Gap, Leaf, Page, are_gaps_of, gap_of, max_rows }
 import ./shots { Shot, Status }
 import ./sides { Face, Side }
-
-pub data Gap { position: Int, side: Side, label: Text?, status: Status }
-pub Gap is Json { writes_null = true }
 
 // A side of a leaf that isn't in the book yet, so it has no position or label.
 pub data FoundSide { side: Side, status: Status, awaits_session: Id<Sessions>? }
@@ -78,20 +75,6 @@ fn found_sides(leaves: [Leaf], taken: [Shot]) -> List<FoundSide> {
   })
 }
 
-pub fn gap_of(page: Page) -> Gap {
-  Gap { position: page.position, side: page.side, label: page.label, status: page.status }
-}
-
-// The gaps are just these pages, in the same order.
-pub spec fn are_gaps_of(listed: [Gap], wanted: [Page]) -> Bool {
-  listed.size == wanted.size and every i, page in wanted {
-    listed[i].position == page.position
-      and listed[i].side == page.side
-      and listed[i].label == page.label
-      and listed[i].status == page.status
-  }
-}
-
 // Returns the pages to shoot, and those that wait.
 fn gaps(book: [Page]) -> (List<Gap>, List<Gap>) {
   claim are_gaps_of(result.0, book.filter(page => page.status is :never_shot | :all_rejected))
@@ -100,16 +83,13 @@ fn gaps(book: [Page]) -> (List<Gap>, List<Gap>) {
     book.filter(page => page.status is :awaiting_review | :awaiting_merge),
   )
 
+  // This follows from those two, but `list` needs it to prove that every unshot side is listed.
   claim every page in book {
     if page.status.needs_shooting {
       any gap in result.0 { gap.side == page.side }
     } else {
       page.status is :ready or any gap in result.1 { gap.side == page.side }
     }
-  }
-
-  claim every gap in result.0 {
-    any page in book { page.side == gap.side and page.status.needs_shooting }
   }
 
   to_shoot = book.filter(page => page.status.needs_shooting)
