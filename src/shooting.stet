@@ -7,7 +7,7 @@ import ./shots { Shot, Status }
 import ./sides { Face, Side }
 
 // A side of a leaf that isn't in the book yet, so it has no position or label.
-pub data FoundSide { side: Side, status: Status, awaits_session: Id<Sessions>? }
+pub data FoundSide { side: Side, status: Status, awaits_session: Id<Sessions> }
 
 // `waiting` and `found` keep a forgotten review or an abandoned session from hiding a gap.
 pub data ShootingList { to_shoot: List<Gap>, waiting: List<Gap>, found: List<FoundSide> }
@@ -48,30 +48,33 @@ pub fn list(leaves: [Leaf], taken: [Shot]) -> ShootingList {
 
   claim (result.to_shoot, result.waiting)
     == gaps(pages.lay_out(leaves.filter(leaf => leaf.awaits_session is none), taken, Map()))
-  claim result.found == found_sides(leaves.filter(leaf => leaf.awaits_session is not none), taken)
+  claim result.found == found_sides(leaves, taken)
 
   (to_shoot, waiting) = gaps(pages.lay_out(pages.in_book(leaves), taken, Map()))
-  found = found_sides(leaves.filter(leaf => leaf.awaits_session is not none), taken)
-  ShootingList { to_shoot, waiting, found }
+  ShootingList { to_shoot, waiting, found: found_sides(leaves, taken) }
 }
 
+// The front and then the back of each leaf that awaits a session.
 fn found_sides(leaves: [Leaf], taken: [Shot]) -> List<FoundSide> {
-  claim result.size == 2 * leaves.size
-  claim every i, leaf in leaves {
+  spec awaiting = leaves.filter(leaf => leaf.awaits_session is not none)
+  claim result.size == 2 * awaiting.size
+  claim every i, leaf in awaiting {
     result[2 * i].side == Side { leaf: leaf.id, face: :front }
       and result[2 * i + 1].side == Side { leaf: leaf.id, face: :back }
   }
 
   claim every i, found in result {
-    found.awaits_session == leaves[i / 2].awaits_session
+    awaiting[i / 2].awaits_session == found.awaits_session
       and shots.fits(found.status, taken.filter(shot => shot.side == found.side))
   }
 
-  laid_out = pages.lay_out(leaves, taken, Map())
-  List.filled_by(laid_out.size, at => FoundSide {
-    side: laid_out[at].side,
-    status: laid_out[at].status,
-    awaits_session: leaves[at / 2].awaits_session,
+  by_side = taken.group_by(shot => shot.side)
+  finds = leaves.filter_map(leaf => leaf.awaits_session.map(session => (leaf.id, session)))
+  List.filled_by(2 * finds.size, at => {
+    (leaf, awaits_session) = finds[at / 2]
+    side = Side { leaf, face: if at % 2 == 0 { :front } else { :back } }
+    own: [Shot] = by_side.get(side) else []
+    FoundSide { side, status: shots.status(own), awaits_session }
   })
 }
 
