@@ -136,7 +136,7 @@ pub Migrations is db.Schema {
     ),
     db_rules.on_update("merge_is_final", "session", "old.state = 'open' or new.state = 'merged'"),
 
-    // Work only leaves its side in a fold, which deletes the leaf that it was on.
+    // A transcription only leaves its side in a fold, which deletes the leaf that it was on.
     db_rules.on_update(
       "transcription_stays_on_side",
       "transcription",
@@ -154,6 +154,9 @@ pub Migrations is db.Schema {
             where twin.volume_id = old.volume_id and twin.face = old.face and twin.text = old.text)
         """,
     ),
+
+    // This rule is from before there were shifts, and no longer holds. It's dropped below, where
+    // capture_only_folds_or_shifts takes its place.
     db_rules.on_update(
       "capture_stays_on_side",
       "capture",
@@ -162,6 +165,7 @@ pub Migrations is db.Schema {
           and (new.leaf = old.leaf or not exists (select 1 from leaf where id = old.leaf))
         """,
     ),
+
     db_rules.on_delete("capture_is_kept", "capture", "false"),
 
     // A curator may move an entry's ends anywhere. A fold may only move those on the deleted leaf.
@@ -241,6 +245,9 @@ pub Migrations is db.Schema {
             and capture.last_shift <> new.id)
         """,
     ),
+
+    // A capture only leaves its side in a fold, or as a shift has declared. This replaces
+    // capture_stays_on_side, which allowed just the fold.
     db_rules.on_update(
       "capture_only_folds_or_shifts",
       "capture",

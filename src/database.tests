@@ -9,6 +9,10 @@ import ./sides { Face }
 with scenarios
 with Keys, keys.KeyChecks = museum.fake_keys()
 
+// The migrations that the first release had, which end with entry_runs_forward. A test of an
+// upgrade starts from these, and the server runs the rest.
+const first_release: List<db.Step> = Migrations.steps[..12]
+
 // Runs one or two statements in a transaction of their own, and returns whether it was committed.
 fn is_saved(first: sql.Statement, second: sql.Statement? = none) -> Bool {
   with db.Pool = db.new_pool(), db.Db = test_db.of_scene() {
@@ -122,7 +126,7 @@ test "the database only lets a fold drop a transcription that has a twin" {
   })
 }
 
-test "the database keeps every capture, and only lets one leave its side in a fold" {
+test "the database keeps every capture, and with no shift declared, only lets a fold move one" {
   with_server(() => {
     Desk(leaves: 2).publish(1, :front)
     expect not is_saved("update capture set leaf = 2")
@@ -177,7 +181,7 @@ test "the database only lets a fold move the ends that were on its leaf, each to
   })
 }
 
-test "a database from before the later rules takes them on, with its rows" {
+test "a database from the first release takes on the later rules, with its rows" {
   inserts: List<Sql> = [
     "insert into volume (title) values ('Herbal')",
     "insert into session (volume_id, name, state) values (1, 'A', 'merged'), (1, 'B', 'open')",
@@ -192,7 +196,7 @@ test "a database from before the later rules takes them on, with its rows" {
       """,
   ]
 
-  test_db.run(main.main, Migrations.steps[..12], inserts: inserts, () => {
+  test_db.run(main.main, first_release, inserts: inserts, () => {
     expect museum.admin().get("/volumes/1").text_at("contents.0.last.label") == "3"
     expect not is_saved("update entry set last_leaf = 3")
   })
@@ -204,7 +208,7 @@ test "an upgrade drops a token that was stored for the first admin, and keeps th
     "insert into account (name, role, token_hash) values ('ann', 'admin', sha256('kept'))",
   ]
 
-  test_db.run(main.main, Migrations.steps[..12], inserts: inserts, () => {
+  test_db.run(main.main, first_release, inserts: inserts, () => {
     expect museum.with_token("admin", "spare").get("/volumes").status() == 401
     expect museum.with_token("ann", "kept").get("/volumes").status() == 200
     expect not is_saved("update account set token_hash = sha256('spare') where id = 1")
@@ -225,7 +229,7 @@ test "a capture from before there were shifts can be shifted" {
       """,
   ]
 
-  test_db.run(main.main, Migrations.steps[..12], inserts: inserts, () => {
+  test_db.run(main.main, first_release, inserts: inserts, () => {
     expect not is_saved("update capture set face = 'back'")
     reply = museum.admin().post("/volumes/1/sessions/1/shift", `{"from":1,"to":1,"by":1}`)
     expect reply.int_at("moved") == 1
