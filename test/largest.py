@@ -1,27 +1,8 @@
 #!/usr/bin/env python3
 """Fills one volume to every limit, and sends the built server each kind of request about it."""
-from museum import call, side, sql, with_server
+from museum import Volume, call, mislead_planner, side, sql, with_server
 
 VOLUME = "/volumes/1"
-
-
-def mislead_planner():
-    """Leaves Postgres with statistics that know only of another volume, as a new one finds them."""
-    call(201, "POST", "/volumes", {"title": "Bestiary"})
-    sql("""
-        insert into session (id, volume_id, name)
-          select -n, 2, 'Monday' from generate_series(1, 300) n;
-        insert into leaf (id, volume_id, place, numbering)
-          select id, 2, id, '{"type": "continues"}' from session;
-        insert into capture (id, volume_id, session, leaf, face, image)
-          select id, 2, id, id, 'front', 'wolf.tif' from leaf;
-        insert into transcription (volume_id, leaf, face, text)
-          select 2, id, 'front', 'Lupus' from leaf;
-        insert into entry (id, volume_id, title, first_leaf, first_face, last_leaf, last_face)
-          select id, 2, 'Wolf', id, 'front', id, 'back' from leaf
-        """)
-    for table in ["session", "leaf", "capture", "transcription", "entry"]:
-        sql(f"alter table {table} set (autovacuum_enabled = false); analyze {table}")
 
 
 def fill():
@@ -40,10 +21,8 @@ def fill():
 
 
 def exercise():
-    call(201, "POST", "/volumes", {"title": "Herbal"})
-    mislead_planner()
-    call(201, "POST", f"{VOLUME}/leaves", {"count": 4999})
-    call(201, "POST", f"{VOLUME}/sessions", {"name": "Monday"})
+    mislead_planner(sessions=300)
+    Volume(leaves=4999).open_session()
     fill()
 
     # The last of each fits, and the one after it doesn't.

@@ -1,14 +1,12 @@
 #!/usr/bin/env python3
 """Registers, previews, accepts and shifts the longest runs and ranges, in volumes that are full."""
-from museum import call, side, sql, with_server
+from museum import Volume, call, mislead_planner, side, sql, with_server
 
 
-def new_session(leaves):
+def new_session():
     """Returns the path of a new volume's only session, and that volume's first front."""
-    volume = f"/volumes/{call(201, 'POST', '/volumes', {'title': 'Herbal'})['id']}"
-    first = call(201, "POST", f"{volume}/leaves", {"count": leaves})["leaves"][0]
-    session = call(201, "POST", f"{volume}/sessions", {"name": "Monday"})["id"]
-    return f"{volume}/sessions/{session}", side(first)
+    volume = Volume(leaves=5000)
+    return f"{volume.path}/sessions/{volume.open_session()}", side(volume.leaves[0])
 
 
 def register(session, first, images, last=None, **options):
@@ -16,18 +14,8 @@ def register(session, first, images, last=None, **options):
     return call(201, "POST", f"{session}/runs", run, **options)["captures"]
 
 
-def mislead_planner():
-    """Leaves Postgres with statistics and saved plans that know only of a small volume."""
-    session, first = new_session(300)
-    ids = register(session, first, ["wolf.tif"] * 599)
-    for table in ["session", "leaf", "capture", "shift"]:
-        sql(f"alter table {table} set (autovacuum_enabled = false); analyze {table}")
-    for by in [1, -1] * 5:
-        call(200, "POST", f"{session}/shift", {"from": ids[0], "to": ids[-1], "by": by})
-
-
 def last_run_of_a_volume():
-    session, first = new_session(5000)
+    session, first = new_session()
     names = [f"{n}.tif" for n in range(10_000)]
     for count in [10_000, 10_000, 10_000, 9_999]:
         register(session, first, names[:count])
@@ -54,17 +42,23 @@ def last_run_of_a_volume():
     register(session, first, [None, "room for one"])
 
 
-def longest_images_and_range():
-    """JSON spells chr(1) in six bytes, the worst case."""
-    session, first = new_session(5000)
+def refuse_a_blank_final_image(session, first):
+    """Each image before it is blank until its last byte, so all of them are read in full."""
     all_but_blank = ["\n" * 999 + "p"] * 9_999
     run = {"first": first, "images": all_but_blank + ["\n" * 1000]}
     assert "must not be blank" in call(400, "POST", f"{session}/runs", run)["error"]
 
+
+def fill_with_longest_images(session, first):
+    """Leaves the last side unshot. JSON spells chr(1) in six bytes, the worst case."""
     ids = []
     for count in [9_999] * 5 + [5]:
         ids += register(session, first, ["\x01" * 1000] * count)
+    return ids
 
+
+def accept_pin_and_shift_all(session, ids):
+    """Pins the first run's captures, so every side that's shot has a pin to move."""
     whole = {"from": ids[0], "to": ids[-1]}
     assert call(200, "POST", f"{session}/accept", whole) == {"accepted": 50_000}
     sql(f"""
@@ -76,14 +70,22 @@ def longest_images_and_range():
     preview = call(200, "GET", f"{session}/preview")
     assert [page["capture"]["id"] for page in preview["pages"][1:]] == ids[:9_999]
 
+
+def refuse_clashing_pins(session, ids):
+    """Half of the pinned captures would land on the other half."""
     clash = call(409, "POST", f"{session}/shift", {"from": ids[0], "to": ids[4_998], "by": 4_999})
     assert clash["code"] == "pins_clash" and clash["error"].startswith(f"Capture {ids[0]} ")
 
 
 def exercise():
-    mislead_planner()
+    mislead_planner(sessions=1)
     last_run_of_a_volume()
-    longest_images_and_range()
+
+    session, first = new_session()
+    refuse_a_blank_final_image(session, first)
+    ids = fill_with_longest_images(session, first)
+    accept_pin_and_shift_all(session, ids)
+    refuse_clashing_pins(session, ids)
 
 
 with_server(exercise)

@@ -47,6 +47,48 @@ def sql(statements):
     return subprocess.check_output([*PSQL, "-c", statements], text=True).strip()
 
 
+class Volume:
+    """Adds a volume with this many leaves."""
+
+    def __init__(self, leaves):
+        self.id = call(201, "POST", "/volumes", {"title": "Herbal"})["id"]
+        self.path = f"/volumes/{self.id}"
+        self.leaves = call(201, "POST", f"{self.path}/leaves", {"count": leaves})["leaves"]
+
+    def open_session(self):
+        return call(201, "POST", f"{self.path}/sessions", {"name": "Monday"})["id"]
+
+
+def mislead_planner(sessions):
+    """Leaves Postgres with statistics and saved plans that know only of one small volume.
+
+    That's how a new volume finds them. The small one's captures are spread over this many
+    sessions. Its ids are negative, so that a script's own still count from 1.
+    """
+    sql(f"""
+        insert into volume (id, title) values (-1, 'Bestiary');
+        insert into session (id, volume_id, name)
+          select -n, -1, 'Monday' from generate_series(1, {sessions}) n;
+        insert into leaf (id, volume_id, place, numbering)
+          select n, -1, n, '{{"type": "continues"}}' from generate_series(-300, -1) n;
+        insert into capture (id, volume_id, session, leaf, face, image)
+          select n - 599, -1, -1 - n % {sessions}, n / 2 - 300, (array['front', 'back'])[n % 2 + 1],
+            'wolf.tif'
+          from generate_series(0, 598) n;
+        insert into transcription (volume_id, leaf, face, text)
+          select -1, id, 'front', 'Lupus' from leaf;
+        insert into entry (id, volume_id, title, first_leaf, first_face, last_leaf, last_face)
+          select id, -1, 'Wolf', id, 'front', id, 'back' from leaf
+        """)
+    for table in ["session", "leaf", "capture", "transcription", "entry", "shift"]:
+        sql(f"alter table {table} set (autovacuum_enabled = false); analyze {table}")
+
+    # Postgres saves a statement's plan once it has run a few times.
+    whole = {"from": -599, "to": int(sql("select max(id) from capture where session = -1"))}
+    for by in [1, -1] * 5:
+        call(200, "POST", "/volumes/-1/sessions/-1/shift", {**whole, "by": by})
+
+
 def with_server(scene):
     server = subprocess.Popen([os.environ["PROGRAM"]], env={**os.environ, "ADMIN_TOKEN": TOKEN})
     try:

@@ -7,7 +7,7 @@ import subprocess
 import time
 from concurrent.futures import ThreadPoolExecutor
 
-from museum import PSQL, call, side, sql, with_server
+from museum import PSQL, Volume, call, side, sql, with_server
 
 PATH = "/volumes/1/leaves/1/front/transcription"
 WAITERS = """
@@ -34,9 +34,7 @@ def revoke_during(role, method, path, body):
 
 
 def exercise():
-    call(201, "POST", "/volumes", {"title": "Herbal"})
-    call(201, "POST", "/volumes/1/leaves", {})
-    call(201, "POST", "/volumes/1/sessions", {"name": "Monday"})
+    Volume(leaves=1).open_session()
 
     revoke_during("curator", "PUT", PATH, {"text": "Rosa"})
     call(404, "GET", PATH)
