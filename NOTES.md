@@ -14,17 +14,15 @@
 11. No two files of a delivery have the same name, and sorting the names gives the reading order.
 
 ## Other rules
-- A session is a batch of work on one volume. Its captures, and any leaves that it found, stay out of the book until a curator merges it.
-- The service holds no pictures. A capture names its image, by a path or a URL that's never opened.
 - The later save of a transcription or an entry wins, and the earlier text is gone.
 - No session or capture is ever deleted. So a leaf that was found and shot by mistake stays on the shooting list until it's folded, and every capture counts toward its volume's 50,000 for good.
 - `/healthz` only says that the server is up, so it answers 200 while the database is down.
-- A merge takes all of its sessions or none, and can't be undone. A merged session takes no more captures or leaves, but its captures can still be reviewed and shifted.
-- Until its session is merged, a found leaf isn't in the book. Only that session can shoot it, and no chapter can start or end on it.
-- A rejection is final, and removes the capture's pin. To undo one, register the image again. Rejecting a capture again replaces its reason.
+- A merge takes all of its sessions or none. A merged session takes no more captures or leaves, but its captures can still be reviewed and shifted.
+- Until a found leaf's session is merged, another session's capture of it, or a chapter's end on it, gets 409 `leaf_not_merged`.
+- A rejection removes the capture's pin. To make up for a mistaken one, register the image again. Rejecting a capture again replaces its reason.
 - One image may be registered more than once, as for a photograph of two facing pages.
 - Contents entries may nest and overlap. A leaf inserted between two chapters belongs to neither until a curator extends one.
-- A leaf can't be removed if it has a capture (even a rejected one), a transcription, an entry's end or a restart. Fold it instead.
+- Even a restart or a rejected capture keeps a leaf from being removed.
 - A leaf can only be folded into one that's in the book, or that awaits the same session. A fold is also refused if a face has two different transcriptions, or if a chapter would run backward.
 - A run's `first` has to be one of the session's sides, even if its first item is null. After that, its refusals come in the order `off_the_book`, `run_ends_elsewhere`, `volume_full`.
 - A range with an end that isn't the session's gets 404, even if it also runs backward.

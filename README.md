@@ -1,29 +1,75 @@
 # Page Captures and Reshoots
 
-An HTTP service on Postgres that combines photography sessions into one ordered book. Operators register captures against the front or back of a leaf, reviewers accept or reject them, and curators merge the sessions. Page labels, chapters and transcriptions stay right through reshoots, missed leaves and doubled ones.
+A museum photographs a bound volume over several sittings, and later finds that some leaves were skipped and others were shot twice. This HTTP service combines those photographs into one ordered book, and says what still needs shooting. Page labels, chapters and transcriptions stay right as the mistakes are mended.
+
+## The words it uses
+- A **leaf** is one sheet of a volume. It has two **sides**, its front and its back, and each side is one **page** of the book. A page's **label** is its number as a reader would cite it, such as iv, 17 or 9v.
+- A **capture** is one photograph of one side. The service holds no pictures, so a capture only names its **image**, by a path or a URL that's never opened. An operator registers a capture, and a reviewer accepts or rejects it.
+- A **session** is a batch of work on one volume. Its captures, and any missed leaves that it **found**, stay out of the book until a curator **merges** it.
+- A **run** is a series of images that are registered together, in the order that the camera took them. If some land on the wrong sides, a reviewer **shifts** them along.
+- A **pin** is a reviewer's choice of which capture a page shows. With no pin, it shows the latest one that's accepted and merged.
+- A **fold** moves all the work on one leaf to another, and removes the first. It mends a leaf that was entered twice.
+- The **delivery** lists the book's images, with a file name for each that sorts in reading order. The **shooting list** has the sides that still lack a picture.
 
 ## Running it
-It needs Postgres 14 or later, and creates its own tables. HOST and PORT default to 127.0.0.1 and 8080. ADMIN_TOKEN is taken exactly as it's set, so it mustn't end in a newline.
+The service needs Postgres 14 or later, and creates its own tables. `stet build` writes the server to tmp/main, and it reads these settings:
+- DATABASE_URL names the database, as in `postgres://user:password@localhost/captures`. If that isn't set, `stet run` starts a database of its own, which is empty the first time, and its log says where that's kept.
+- ADMIN_TOKEN is the first admin's token, of at least 16 bytes. It's taken exactly as it's set, so it mustn't end in a newline.
+- HOST and PORT default to 127.0.0.1 and 8080.
 
-    stet build
-    export ADMIN_TOKEN=$(openssl rand -hex 16)
-    DATABASE_URL=postgres://user:password@localhost/captures tmp/main &
+## A first book
+This example starts the server, waits for it, and photographs a volume of two leaves. The operator misses the third side, so the run has a `null` there. The run also names its `last` side, so a miscount would be refused. Paste it into a shell in this folder. The database has to be empty, since the example takes each id to count from 1.
 
-This makes a volume of two leaves, and then finds and shoots one that was missed between them:
+```sh
+export ADMIN_TOKEN=$(openssl rand -hex 16)
+stet run < /dev/null > server.log 2>&1 &
+curl -s -o /dev/null --retry 300 --retry-delay 1 --retry-connrefused 127.0.0.1:8080/healthz
+api() {
+  curl -s -w '\n' -X "$1" "127.0.0.1:8080$2" ${3:+-d} ${3:+"$3"} \
+    -H "Authorization: Bearer $ADMIN_TOKEN" -H "Content-Type: application/json"
+}
 
-    api() { curl -s -H "Authorization: Bearer $ADMIN_TOKEN" -X "$1" "127.0.0.1:8080$2" ${3:+--json} ${3:+"$3"}; echo; }
-    api POST /volumes '{"title": "Herbal"}'
-    api POST /volumes/1/leaves '{"count": 2}'
-    api PUT /volumes/1/leaves/2/front/transcription '{"text": "Of roses"}'
-    api POST /volumes/1/sessions '{"name": "Monday"}'
-    api POST /volumes/1/sessions/1/leaves '{"after": 1}'
-    api POST /volumes/1/sessions/1/captures '{"side": {"leaf": 3, "face": "front"}, "image": "mon/001.tif"}'
-    api POST /volumes/1/captures/1/accept
-    api POST /volumes/1/merge '{"sessions": [1]}'
-    api GET /volumes/1
-    api GET /volumes/1/shooting-list
+api POST /volumes '{"title": "Herbal"}'
+api POST /volumes/1/leaves '{"count": 2}'
+api POST /volumes/1/sessions '{"name": "Monday"}'
+api POST /volumes/1/sessions/1/runs '{"images": ["a.tif", "b.tif", null, "d.tif"],
+  "first": {"leaf": 1, "face": "front"}, "last": {"leaf": 2, "face": "back"}}'
+api GET /volumes/1/sessions/1/preview
+api POST /volumes/1/sessions/1/accept '{"from": 1, "to": 3}'
+api POST /volumes/1/merge '{"sessions": [1]}'
+api GET /volumes/1/delivery
+api GET /volumes/1/shooting-list
+```
 
-The capture is on page 3, "Of roses" has gone from page 3 to page 5, and five sides are left to shoot.
+The run replies with `{"captures":[1,2,3]}`. The preview then shows where they landed, before anything has changed in the book:
+
+```json
+{"id":1,"title":"Herbal","pages":[
+  {"position":1,"side":{"leaf":1,"face":"front"},"label":"1","status":"ready","capture":{"id":1,"image":"a.tif"},"transcription":null},
+  {"position":2,"side":{"leaf":1,"face":"back"},"label":"2","status":"ready","capture":{"id":2,"image":"b.tif"},"transcription":null},
+  {"position":3,"side":{"leaf":2,"face":"front"},"label":"3","status":"never_shot","capture":null,"transcription":null},
+  {"position":4,"side":{"leaf":2,"face":"back"},"label":"4","status":"ready","capture":{"id":3,"image":"d.tif"},"transcription":null}],
+ "contents":[]}
+```
+
+Accepting them gives `{"accepted":3}`, and the merge's reply is empty. The delivery now has three files, and the missed side hasn't shifted the last one's name:
+
+```json
+{"files":[
+  {"name":"00001.tif","image":"a.tif","label":"1"},
+  {"name":"00002.tif","image":"b.tif","label":"2"},
+  {"name":"00004.tif","image":"d.tif","label":"4"}],
+ "missing":[{"position":3,"side":{"leaf":2,"face":"front"},"label":"3","status":"never_shot"}]}
+```
+
+The shooting list asks for that side, which a new session can supply:
+
+```json
+{"to_shoot":[{"position":3,"side":{"leaf":2,"face":"front"},"label":"3","status":"never_shot"}],
+ "waiting":[],"found":[]}
+```
+
+To stop the server, run `kill $!` in the same shell.
 
 ## The API
 Every request has a bearer token, apart from `GET /healthz`. An account is an `operator`, a `reviewer`, a `curator` or an `admin`, who may do any job. All of them can read every volume.
@@ -71,7 +117,7 @@ The rest are under `/volumes/:volume`.
 - A run's **`last`** is the side of its final item, even if that's `null`. If the item falls anywhere else, or `last` isn't one of the session's sides, the run gets 409 `run_ends_elsewhere`. That includes a `last` on an unknown leaf. A `last` of null is the same as none. Without one, a leaf that was entered twice goes unnoticed, and the pictures after it land on the wrong leaves.
 - A **range** is a session's captures from the id `from` to the id `to`, both included. The session may be open or merged.
 - A **shift** moves each capture of a range, even a rejected one, `by` that many of its session's sides, from -10,000 to 10,000 but not 0. It never changes which captures are pinned. If a pinned capture would land where one that isn't moving is pinned, the shift gets 409 `pins_clash`, whose message gives the lowest id of the moving captures that clash. `off_the_book` comes first.
-- A **numbering** is `{"type": "continues"}`, `{"type": "unnumbered"}` for a plate, or `{"type": "restarts", "style": "roman", "first": 1}`. The styles are `arabic` (1, 2), `roman` (i, ii) and `folio` (1r, 1v). A book starts at Arabic 1.
+- A **numbering** is `{"type": "continues"}`, `{"type": "unnumbered"}` for a plate, or `{"type": "restarts", "style": "roman", "first": 1}`. The styles are `arabic` (1, 2), `roman` (i, ii) and `folio` (1r, 1v). A book starts at Arabic 1. Of several leaves inserted together, only the first restarts.
 - A **fold** never changes the kept leaf's numbering. It gets 409 `numberings_differ` unless the folded leaf is `continues`, or has exactly the kept leaf's numbering.
 - A **page** has a `position`, `side`, `label`, `status`, `capture` and `transcription`. Of its side's accepted captures in merged sessions, it shows the pinned one, or else the one registered last. Its status is `never_shot`, `all_rejected`, `awaiting_review`, `awaiting_merge` or `ready`.
 - On the shooting list, a side of the book has its page's `position`, `side`, `label` and `status`. A found leaf isn't in the book yet, so each of its sides has a `side`, a `status` and `awaits_session`.
@@ -88,45 +134,33 @@ The rest are under `/volumes/:volume`.
 - **To insert a leaf before a restart,** and have the numbering restart there, renumber both leaves. A restart stays with its leaf, even the book's first, so the new one otherwise continues the earlier numbering.
 - **To undo a shift,** shift straight back. A shift counts the session's sides as they are now, so a leaf that was added or removed in between can change where a capture lands.
 
-## What's proved, and what isn't
-The proofs are about the functions that work out each answer from a volume's leaves, captures, transcriptions and entries. Loading those and passing them in is only tested, and that includes telling which leaves and captures belong to a merged session. Storing an answer or sending it as JSON is only tested too. No proof covers running out of time or memory.
+## What's proved
+The proofs are about the functions that work out an answer from a volume's rows, once those are loaded. None covers running out of time or memory.
 
-**Proved of the book, the shooting list and the delivery list:**
-- Working them out never panics, at any size that the quotas allow. The book only fails if a contents entry starts or ends outside it, which the database forbids.
-- The book has the leaves that don't await a merge. Each gives its front and then its back, and no capture or lack of one affects a position or a label.
-- No page number is skipped or repeated between restarts, except that a folio's two sides share one. An Arabic or folio label spells its side's number.
-- A page shows the pinned or latest of its own side's accepted, merged captures, if it has any. So it never shows a rejected one. Its status is the one that fits that side's captures.
-- A page has its own side's transcription, whichever capture it shows.
-- A contents entry has the current positions and labels of its two sides. Each is listed once, in reading order, with a part before the chapters inside it.
-- Every side with no accepted, merged capture is on the shooting list, even a found leaf's. `to_shoot` has just the pages that were never shot, or whose captures were all rejected. `waiting` has the other pages with no picture. Both list each page once, in order, with its position, label and status.
-- The delivery list has a file for just the pages that show a picture, in their order, with that picture and the page's label. Its name is the page's position and then the image's ending, so a missing shot renames no other file.
-- `missing` has just the book's other pages, in order, each with its position, side, label and status. So every page is in just one of the two lists.
-- At any size that the quotas allow, each file's name sorts after all those before it, byte by byte. So no two are the same.
+- **Pages.** Each leaf of the book gives its front and then its back, and no capture or lack of one affects a position or a label. No number is skipped or repeated between restarts, except that a folio's two sides share one.
+- **Pictures and texts.** A page shows the pinned or latest of its own side's accepted, merged captures, and so never a rejected one. It has that side's status and transcription.
+- **Contents.** Each entry is listed once, in reading order, with its two sides' current positions and labels.
+- **The shooting list.** Every side with no accepted, merged capture is on it, even a found leaf's. `to_shoot` has just the pages that were never shot, or whose captures were all rejected.
+- **The delivery.** Each page that shows a picture has a file with that picture, and just the other pages are `missing`. Within the quotas, the names are all different, and sort in reading order.
+- **Runs and shifts.** Given a list of distinct sides, a run's items land `step` apart and end on any `last` that it names. A shift moves each capture equally far and changes no pin, and shifting straight back undoes it. Either is `off_the_book` exactly if a capture would land outside those sides.
+- **The preview.** It treats its session as merged and that session's pending captures as accepted, and takes every other leaf and capture as it is.
+- **No panics.** Working out the book, the shooting list or the delivery never panics, at any size that the quotas allow.
 
-**Proved of what each route can write,** trusting that src/access.stet hands out the tables in no other way:
-- A transcription or a contents entry can only be written by its own routes, or by a fold. So shooting, shifting, reviewing, inserting, renumbering and merging can't change either.
-- A run, a shift or the acceptance of a range can't write a leaf or a session, so it changes no label.
-- Only the shift route can declare a shift to the database.
+Two rules about the routes are proved too, trusting that src/access.stet hands out the tables in no other way. A transcription or a contents entry can only be written by its own routes, or by a fold. A run, a shift or the acceptance of a range can't write a leaf or a session, so it changes no label. `stet prove --list-claims` lists every claim.
 
-**Proved of folds, insertions, runs and shifts:**
-- A fold's numberings differ exactly if the folded leaf is a plate or a restart, and the kept leaf isn't the same. That the kept leaf's numbering is left alone is only tested.
-- Of several leaves inserted together, only the first restarts.
-- A session's sides are the fronts and backs of just the book's leaves and those that it found. That each comes once, in the leaves' order, is only tested, and the rules below rely on it.
-- A run's items are placed in order, `step` sides apart, and a `null` leaves its side unshot. It's `off_the_book` exactly if an image would land outside the session's sides. Otherwise it's `run_ends_elsewhere` exactly if it names a `last` that its final item doesn't fall on. That it starts on `first` is only tested.
-- A shift moves each capture by the same number of sides, and shifting straight back puts each on its old side. It's `off_the_book` exactly if one would land outside the session's sides. Finding the range's captures is only tested.
-- No shifted capture loses or gains a pin. A clash is found exactly if a pinned one lands on a pin that isn't moving, and the lowest such id is named. Finding those other pins, and refusing the shift, are only tested.
+## What the database checks
+It checks these at each commit, whoever writes. src/database.stet has the exact rules.
 
-**Proved of the preview:** it treats this session as merged and its pending captures as accepted, and takes every other leaf and capture as it is. That the real acceptance and merge then give the same book is only tested.
-
-**Checked by the database at each commit,** whoever writes:
 - A side has at most one pin and one transcription, and a pinned capture is accepted. A rejection and a merge are final, and no capture is deleted.
 - No entry runs backward, or starts or ends on a leaf that awaits its merge.
 - No leaf is deleted with a capture, a transcription or an entry's end on it.
-- A shift has to be declared in the transaction that makes it. It then moves every capture of its range by that many of its session's sides, and no other capture.
-- Apart from that, a capture or a transcription only changes leaf if its old leaf is deleted with that, as in a fold, and it keeps its face. The statement that moves a transcription keeps its text too.
-- An entry isn't deleted while it ends on a leaf that's being folded. The statement that moves that end keeps both faces, and any end that's on another leaf.
-- A folded leaf's transcription is only dropped if the volume is left with the same text on the same face of another leaf.
+- A shift has to be declared, and then moves all of its range by that many sides, and no other capture. Otherwise a capture or a transcription only changes leaf if its old leaf is deleted, as in a fold, and it keeps its face.
 
-**Also only tested:** that each change does what was asked. That includes where an insertion puts its leaves and that the others keep their order, which sessions a merge takes, that a fold's work lands on the leaf that was named, and that a fold overwrites no text and leaves other entries alone. So are the spelling of Roman numerals (every one that a book can have), the refusal of a blank image, who may call each route, that a revoked token's writes are refused, retries, races and quotas.
+## What's only tested
+- Loading the rows, telling which of them belong to a merged session, storing a change and sending JSON are only tested.
+- So is that each change does what was asked. That includes where an insertion puts its leaves, which sessions a merge takes, and that a fold puts its work on the kept leaf, overwrites no text and leaves that leaf's numbering alone.
+- For runs and shifts, tests alone show that a session's sides each come once and in order, that a run starts on `first`, that a range has the right captures, and that a clash of pins is refused.
+- They alone show that really accepting and merging a session gives the book of its preview.
+- The spelling of Roman numerals, the refusal of a blank image, who may call each route, revoked tokens, retries, races and quotas are only tested too.
 
-src/model.tests makes every kind of change to a volume at random. After each, it compares the book, the shooting list and the delivery list with a plain model's, and checks that a second volume's rows are as they were. test/largest.py times the requests about a volume that's at every limit, test/long_runs.py times the longest runs and ranges, and test/delivery.py the longest delivery list.
+src/model.tests makes every kind of change to a volume at random, and compares the answers with a plain model's after each. The scripts in test/ time the largest volumes, runs and deliveries. To run all of the checks, use `stet prove --thorough` and then `stet test --thorough --scripts`.
